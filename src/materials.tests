@@ -1,0 +1,34 @@
+import ./samples { bilinear_concrete, is_near, knots, plastic_steel }
+
+test "stress follows straight lines between the knots" {
+  concrete = bilinear_concrete()
+  expect is_near(concrete.stress(0.0005), 5.0)
+  expect is_near(concrete.stress(0.002), 20.0)
+  expect is_near(concrete.stress(0.0035), 20.0)
+  expect is_near(plastic_steel().stress(0.001), 200.0)
+}
+
+test "steel pulls as hard as it pushes, and concrete never pulls" (millionths: u16) {
+  strain = F64(millionths) / 1e6
+  expect plastic_steel().stress(-strain) == -plastic_steel().stress(strain)
+  expect bilinear_concrete().stress(-strain) == 0.0
+  expect bilinear_concrete().stress(strain) >= 0.0
+}
+
+test "the squash strain is the last one at the peak, unless it's given" {
+  falling = knots([(0.0, 0.0), (0.002, 30.0), (0.0038, 25.5)])
+  expect bilinear_concrete().squash_strain == 0.0035
+  expect Concrete(falling).squash_strain == 0.002
+  expect Concrete(falling, 0.003).squash_strain == 0.003
+  expect Concrete(falling, each(0.0, -0.001, 0.004)) fails :bad_squash_strain
+}
+
+test "a curve that no material has is refused" {
+  expect Concrete(knots([(0.0, 0.0)])) fails :too_short
+  expect Concrete(knots([(0.001, 0.0), (0.002, 20.0)])) fails :not_from_origin
+  expect Concrete(knots([(0.0, 5.0), (0.002, 20.0)])) fails :not_from_origin
+  expect Concrete(knots([(0.0, 0.0), (0.002, 20.0), (0.002, 25.0)])) fails :strains_not_rising
+  expect Steel(knots([(0.0, 0.0), (0.002, 400.0), (0.001, 500.0)])) fails :strains_not_rising
+  expect Concrete(knots([(0.0, 0.0), (0.002, 0.0)])) fails :no_strength
+  expect Steel(knots([(0.0, 0.0), (0.002, 400.0), (0.05, 0.0)])) fails :slack_steel
+}

@@ -1,0 +1,18 @@
+// Sample inputs and helpers that several modules' tests share.
+import ./materials { Concrete, Knot, Steel }
+
+pub fn is_near(actual: F64, expected: F64, tolerance: F64 = 1e-6) -> Bool {
+  (actual - expected).abs() <= tolerance
+}
+
+pub fn knots(pairs: [(F64, F64)]) -> List<Knot> {
+  pairs.map(((strain, stress)) => Knot { strain, stress })
+}
+
+// Rises to 20 MPa at a strain of 0.002, and stays there until it crushes at 0.0035.
+pub fn bilinear_concrete() -> Concrete {
+  Concrete(knots([(0.0, 0.0), (0.002, 20.0), (0.0035, 20.0)]))
+}
+
+// Yields at 500 MPa and a strain of 0.0025, and breaks at 0.05.
+pub fn plastic_steel() -> Steel { Steel(knots([(0.0, 0.0), (0.0025, 500.0), (0.05, 500.0)])) }
