@@ -1,4 +1,5 @@
 // Sample inputs and helpers that several modules' tests share.
+import ./geometry { Outline, Point }
 import ./materials { Concrete, Knot, Steel }
 
 pub fn is_near(actual: F64, expected: F64, tolerance: F64 = 1e-6) -> Bool {
@@ -16,3 +17,13 @@ pub fn bilinear_concrete() -> Concrete {
 
 // Yields at 500 MPa and a strain of 0.0025, and breaks at 0.05.
 pub fn plastic_steel() -> Steel { Steel(knots([(0.0, 0.0), (0.0025, 500.0), (0.05, 500.0)])) }
+
+// These take millimeters.
+pub fn point(x: Int, y: Int) -> Point { Point { x: x * 1000, y: y * 1000 } }
+
+pub fn points(pairs: [(Int, Int)]) -> List<Point> { pairs.map(((x, y)) => point(x, y)) }
+
+// An L whose legs are 600 mm long and 200 mm thick, with its heel at the origin.
+pub fn ell() -> Outline {
+  Outline(points([(0, 0), (600, 0), (600, 200), (200, 200), (200, 600), (0, 600)]))
+}

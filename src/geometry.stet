@@ -1,0 +1,84 @@
+// The drawing of a section. Lengths here are whole micrometers, so every test is exact, and a bar
+// that has just the required cover is never refused through rounding.
+import vectors { Vec2, vec2 }
+
+pub const units_per_mm = 1000
+
+// Lengths go up to 100 m, which keeps the product of any four of them within an i128.
+pub const max_length = 100_000 * units_per_mm
+
+pub type Coordinate = Int where -max_length <= it <= max_length
+pub data Point { x: Coordinate, y: Coordinate }
+
+pub fn Point.in_mm(self) -> Vec2<F64> {
+  vec2(F64(@x) / F64(units_per_mm), F64(@y) / F64(units_per_mm))
+}
+
+pub data Edge { from: Point, to: Point }
+
+// Positive if the point is left of the edge's line, negative if it's right of it, and 0 on it.
+fn Edge.side(self, point: Point) -> Int {
+  (@to.x - @from.x) * (point.y - @from.y) - (@to.y - @from.y) * (point.x - @from.x)
+}
+
+fn Edge.has(self, point: Point) -> Bool {
+  @side(point) == 0
+    and min(@from.x, @to.x) <= point.x <= max(@from.x, @to.x)
+    and min(@from.y, @to.y) <= point.y <= max(@from.y, @to.y)
+}
+
+fn Edge.straddles(self, other: Edge) -> Bool {
+  other.side(@from).sign() * other.side(@to).sign() < 0
+}
+
+fn Edge.meets(self, other: Edge) -> Bool {
+  crosses = @straddles(other) and other.straddles(self)
+  crosses or @has(other.from) or @has(other.to) or other.has(@from) or other.has(@to)
+}
+
+// Whether the next edge, which starts where this one ends, runs back over it.
+fn Edge.is_retraced_by(self, next: Edge) -> Bool { @has(next.to) or next.has(@from) }
+
+// A polygon that neither crosses nor touches itself. Its edges are in the order they were given.
+pub type Outline { pub readonly edges: List<Edge> } where edges.size >= 3
+
+// Corners and edges are numbered from 1, and edge 1 joins corners 1 and 2.
+pub type OutlineProblem = too_few_corners | repeated_corner(Int) | edges_meet(Int, Int)
+
+// The corners may go round either way, and the last may repeat the first.
+pub fn Outline.new(corners: [Point]) -> Outline {
+  is_closed = corners.size > 1 and corners[0] == corners[corners.size - 1]
+  count = if is_closed { corners.size - 1 } else { corners.size }
+  if count < 3 { fail OutlineProblem.too_few_corners }
+  edges = List.filled_by(count, i => Edge { from: corners[i], to: corners[(i + 1) % count] })
+  if edges.find_where(edge => edge.from == edge.to) is some(i) {
+    fail OutlineProblem.repeated_corner(i + 2)
+  }
+
+  for i in 0..count {
+    for j in i + 1..count {
+      clashes = if j == i + 1 {
+        edges[i].is_retraced_by(edges[j])
+      } else if i == 0 and j == count - 1 {
+        edges[j].is_retraced_by(edges[i])
+      } else {
+        edges[i].meets(edges[j])
+      }
+
+      if clashes { fail OutlineProblem.edges_meet(i + 1, j + 1) }
+    }
+  }
+
+  Outline { edges }
+}
+
+// Counts the edges that a ray to the right crosses. A point on an edge may go either way.
+pub fn Outline.contains(self, point: Point) -> Bool {
+  crossings = @edges.count(edge => {
+    rises_past = edge.from.y <= point.y < edge.to.y
+    falls_past = edge.to.y <= point.y < edge.from.y
+    (rises_past and edge.side(point) > 0) or (falls_past and edge.side(point) < 0)
+  })
+
+  crossings % 2 == 1
+}
