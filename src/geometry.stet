@@ -1,5 +1,7 @@
 // The drawing of a section. Lengths here are whole micrometers, so every test is exact, and a bar
 // that has just the required cover is never refused through rounding.
+part geometry_proofs
+
 import vectors { Vec2, vec2 }
 
 pub const units_per_mm = 1000
@@ -14,11 +16,20 @@ pub fn Point.in_mm(self) -> Vec2<F64> {
   vec2(F64(@x) / F64(units_per_mm), F64(@y) / F64(units_per_mm))
 }
 
+pub fn Point.distance_squared(self, other: Point) -> Int {
+  (@x - other.x) * (@x - other.x) + (@y - other.y) * (@y - other.y)
+}
+
 pub data Edge { from: Point, to: Point }
 
 // Positive if the point is left of the edge's line, negative if it's right of it, and 0 on it.
 fn Edge.side(self, point: Point) -> Int {
   (@to.x - @from.x) * (point.y - @from.y) - (@to.y - @from.y) * (point.x - @from.x)
+}
+
+// How far along the edge the point is, times the edge's length.
+fn Edge.along(self, point: Point) -> Int {
+  (@to.x - @from.x) * (point.x - @from.x) + (@to.y - @from.y) * (point.y - @from.y)
 }
 
 fn Edge.has(self, point: Point) -> Bool {
@@ -38,6 +49,42 @@ fn Edge.meets(self, other: Edge) -> Bool {
 
 // Whether the next edge, which starts where this one ends, runs back over it.
 fn Edge.is_retraced_by(self, next: Edge) -> Bool { @has(next.to) or next.has(@from) }
+
+// Whether the point that's `part`/`whole` of the way along the edge is strictly inside the circle.
+pub spec fn Edge.is_in_circle_at(
+  self,
+  part: Int,
+  whole: Int,
+  center: Point,
+  diameter: Int,
+) -> Bool {
+  x = (@from.x - center.x) * whole + (@to.x - @from.x) * part
+  y = (@from.y - center.y) * whole + (@to.y - @from.y) * part
+  0 <= part <= whole and 4 * (x * x + y * y) < diameter * diameter * whole * whole
+}
+
+// Whether some of the edge is inside the circle. Touching it doesn't count.
+pub fn Edge.enters_circle(self, center: Point, diameter: Int) -> Bool {
+  require 0 <= diameter <= 3 * max_length
+
+  claim result == any part: Int, whole: Int { @is_in_circle_at(part, whole, center, diameter) }
+
+  along = @along(center)
+  length_squared = @from.distance_squared(@to)
+  side = i128(@side(center))
+  proof nearest_point_decides(self, center, diameter)
+
+  if along <= 0 {
+    return 4 * center.distance_squared(@from) < diameter * diameter
+  }
+
+  if along >= length_squared {
+    return 4 * center.distance_squared(@to) < diameter * diameter
+  }
+
+  // The nearest point is between the ends, at a distance of side / length.
+  4 * side * side < i128(diameter * diameter) * length_squared
+}
 
 // A polygon that neither crosses nor touches itself. Its edges are in the order they were given.
 pub type Outline { pub readonly edges: List<Edge> } where edges.size >= 3

@@ -27,3 +27,7 @@ pub fn points(pairs: [(Int, Int)]) -> List<Point> { pairs.map(((x, y)) => point(
 pub fn ell() -> Outline {
   Outline(points([(0, 0), (600, 0), (600, 200), (200, 200), (200, 600), (0, 600)]))
 }
+
+pub fn rectangle(width: Int, height: Int) -> Outline {
+  Outline(points([(0, 0), (width, 0), (width, height), (0, height)]))
+}
