@@ -1,6 +1,9 @@
 // Sample inputs and helpers that several modules' tests share.
+import ./fiber_model
 import ./geometry { Outline, Point }
+import ./layout { Layout }
 import ./materials { Concrete, Knot, Steel }
+import ./section { Section }
 
 pub fn is_near(actual: F64, expected: F64, tolerance: F64 = 1e-6) -> Bool {
   (actual - expected).abs() <= tolerance
@@ -30,4 +33,22 @@ pub fn ell() -> Outline {
 
 pub fn rectangle(width: Int, height: Int) -> Outline {
   Outline(points([(0, 0), (width, 0), (width, height), (0, height)]))
+}
+
+// 300 mm wide and 500 mm deep, with a bar 50 mm in from each corner.
+pub fn rectangular_layout() -> Layout {
+  bars = points([(50, 50), (250, 50), (250, 450), (50, 450)])
+  Layout { outline: rectangle(300, 500), bars, cover: 30 }
+}
+
+pub fn rectangular_section() -> Section {
+  Section(rectangular_layout(), 20, bilinear_concrete(), plastic_steel())
+}
+
+// The section that the fiber model's `channel` describes.
+pub fn channel_section() -> Section {
+  model = fiber_model.channel()
+  outline = Outline(points(fiber_model.channel_corners))
+  layout = Layout { outline, bars: points(model.bars), cover: 30 }
+  Section(layout, 25, Concrete(knots(model.concrete)), Steel(knots(model.steel)))
 }

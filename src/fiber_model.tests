@@ -1,0 +1,84 @@
+// A slow, plain model of a section, which shares no code with the real one. It adds up the stress
+// in small squares of concrete, and so needs no clipping.
+
+// `blocks` are rectangles that don't overlap, as (left, bottom, right, top) in multiples of 5 mm.
+pub data Model {
+  blocks: List<(Int, Int, Int, Int)>,
+  bars: List<(Int, Int)>,
+  diameter: F64,
+  concrete: List<(F64, F64)>,
+  steel: List<(F64, F64)>,
+}
+
+const cell = 5
+
+fn look_up(curve: [(F64, F64)], strain: F64) -> F64 {
+  if strain <= 0.0 { return 0.0 }
+  for i in 1..curve.size {
+    (low_strain, low) = curve[i - 1]
+    (high_strain, high) = curve[i]
+    if strain <= high_strain {
+      return low + (high - low) * (strain - low_strain) / (high_strain - low_strain)
+    }
+  }
+
+  curve[curve.size - 1].1
+}
+
+// Returns thrust, mx and my in kN and kNm, for the strain a + bx + cy about the centroid.
+pub fn Model.forces(self, a: F64, b: F64, c: F64) -> (F64, F64, F64) {
+  (center_x, center_y) = @centroid()
+  var thrust = 0.0, mx = 0.0, my = 0.0
+  for (left, bottom, right, top) in @blocks {
+    for column in left..right by cell {
+      for row in bottom..top by cell {
+        x = F64(column) + F64(cell) / 2.0 - center_x
+        y = F64(row) + F64(cell) / 2.0 - center_y
+        force = F64(cell * cell) * look_up(@concrete, a + b * x + c * y)
+        (thrust, mx, my) = (thrust + force, mx + force * y, my + force * x)
+      }
+    }
+  }
+
+  for bar in @bars {
+    (x, y) = (F64(bar.0) - center_x, F64(bar.1) - center_y)
+    strain = a + b * x + c * y
+    stress = look_up(@steel, strain) - look_up(@steel, -strain) - look_up(@concrete, strain)
+    force = 0.785398163397 * @diameter * @diameter * stress
+    (thrust, mx, my) = (thrust + force, mx + force * y, my + force * x)
+  }
+
+  (thrust / 1e3, mx / 1e6, my / 1e6)
+}
+
+fn Model.centroid(self) -> (F64, F64) {
+  var area = 0, x = 0, y = 0
+  for (left, bottom, right, top) in @blocks {
+    block = (right - left) * (top - bottom)
+    (area, x, y) = (area + block, x + block * (left + right), y + block * (bottom + top))
+  }
+
+  (F64(x) / F64(2 * area), F64(y) / F64(2 * area))
+}
+
+// A U with unequal arms, uneven bars, concrete that weakens past its peak and steel that hardens.
+pub fn channel() -> Model {
+  Model {
+    blocks: [(0, 0, 500, 100), (0, 100, 100, 400), (400, 100, 500, 300)],
+    bars: [(50, 50), (250, 50), (450, 50), (50, 350), (450, 250)],
+    diameter: 25.0,
+    concrete: [(0.0, 0.0), (0.001, 22.0), (0.002, 30.0), (0.0038, 25.5)],
+    steel: [(0.0, 0.0), (0.002, 400.0), (0.01, 460.0)],
+  }
+}
+
+pub const channel_corners: List<(Int, Int)> = [
+  (0, 0),
+  (500, 0),
+  (500, 300),
+  (400, 300),
+  (400, 100),
+  (100, 100),
+  (100, 400),
+  (0, 400),
+]

@@ -1,0 +1,170 @@
+// The forces that a cross-section carries under a given strain. Compression is positive.
+import math { pi }
+import vectors { Vec2, Vec3, vec2, vec3 }
+import ./layout { Diameter, Layout }
+import ./materials { Concrete, Knot, Steel }
+
+// In kN and kNm, about the outline's centroid. A positive `mx` squeezes the side where y is
+// greatest, and a positive `my` the side where x is greatest.
+pub data Forces { thrust: F64, mx: F64, my: F64 }
+
+// Plane sections stay plane, so strain is linear. `slope` is per mm, and points to the squeezed
+// side.
+pub data Plane { at_centroid: F64, slope: Vec2<F64> }
+
+pub fn Plane.strain(self, point: Vec2<F64>) -> F64 { @at_centroid + @slope.dot(point) }
+
+// Lengths are in mm. `corners` go counterclockwise, and they and `bars` are measured from
+// `centroid`.
+pub type Section {
+  pub readonly area: F64,
+  pub readonly centroid: Vec2<F64>,
+  pub readonly bar_area: F64,
+  corners: List<Vec2<F64>>,
+  bars: List<Vec2<F64>>,
+  concrete: Concrete,
+  steel: Steel,
+}
+
+pub fn bar_area(diameter: Diameter) -> F64 { pi * F64(diameter) * F64(diameter) / 4.0 }
+
+pub fn Section.new(
+  layout: Layout,
+  diameter: Diameter,
+  concrete: Concrete,
+  steel: Steel,
+) -> Section {
+  // Measuring from a corner keeps the sums accurate when the drawing is far from its origin.
+  origin = layout.outline.edges[0].from.in_mm()
+  var signed_area = 0.0, moment = vec2(0.0, 0.0)
+  for edge in layout.outline.edges {
+    from = edge.from.in_mm() - origin
+    to = edge.to.in_mm() - origin
+    triangle = from.cross(to) / 2.0
+    signed_area += triangle
+    moment += (from + to).scale(triangle / 3.0)
+  }
+
+  centroid = origin + moment.scale(1.0 / signed_area)
+  var corners = layout.outline.edges.map(edge => edge.from.in_mm() - centroid)
+  if signed_area < 0.0 { corners.reverse() }
+  bars = layout.bars.map(bar => bar.in_mm() - centroid)
+  Section {
+    area: signed_area.abs(),
+    centroid,
+    bar_area: bar_area(diameter),
+    corners,
+    bars,
+    concrete,
+    steel,
+  }
+}
+
+// The least and the greatest strain in the concrete.
+pub fn Section.strain_range(self, plane: Plane) -> (F64, F64) {
+  var least = F64.infinity(), greatest = -F64.infinity()
+  for corner in @corners {
+    least = min(least, plane.strain(corner))
+    greatest = max(greatest, plane.strain(corner))
+  }
+
+  (least, greatest)
+}
+
+// How near the plane is to failing the section, as a factor that's 1 at the first limit to be
+// reached.
+pub fn Section.limit_ratio(self, plane: Plane) -> F64 {
+  (least, greatest) = @strain_range(plane)
+  crushing_strain = @concrete.curve.last_strain()
+
+  // Once the whole section is squeezed, the limit turns about the fiber that's at the squash strain
+  // when the neutral axis is at the far face. This is pivot C of Eurocode 2.
+  at_pivot = least + (greatest - least) * @concrete.squash_strain / crushing_strain
+  var ratio = max(greatest / crushing_strain, at_pivot / @concrete.squash_strain)
+
+  var in_bars = 0.0
+  for bar in @bars { in_bars = max(in_bars, plane.strain(bar).abs()) }
+  max(ratio, in_bars / @steel.curve.last_strain())
+}
+
+pub fn Section.forces(self, plane: Plane) -> Forces {
+  var total = @concrete_resultant(plane)
+  for bar in @bars {
+    strain = plane.strain(bar)
+
+    // The outline includes the concrete that the bar displaces, so that's taken out again.
+    force = @bar_area * (@steel.stress(strain) - @concrete.stress(strain))
+    total += vec3(bar.x, bar.y, 1.0).scale(force)
+  }
+
+  Forces { thrust: total.z / 1e3, mx: total.y / 1e6, my: total.x / 1e6 }
+}
+
+// A point on the outline. `u` runs along the neutral axis, and `v` across it to the squeezed side.
+data Fiber { u: F64, v: F64, strain: F64, stress: F64 }
+
+// Integrates the concrete's stress times (x, y, 1), in N and mm.
+//
+// Each straight part of the curve covers a band that's parallel to the neutral axis, and the
+// polygon is clipped to each band. By Green's theorem, a band's integral is a sum over its
+// boundary, to which the cuts add nothing as v is constant along them. So only the edges need
+// clipping, which also suits a concave polygon that a band cuts into several pieces.
+fn Section.concrete_resultant(self, plane: Plane) -> Vec3<F64> {
+  across = plane.slope.normalize() else vec2(0.0, 1.0)  // Under even strain, any direction will do.
+  along = vec2(across.y, -across.x)
+  var total = vec3(0.0, 0.0, 0.0)
+  var from = @fiber(@corners[@corners.size - 1], plane, along, across)
+  for corner in @corners {
+    to = @fiber(corner, plane, along, across)
+    if from.strain <= to.strain {
+      total += edge_integral(from, to, @concrete.curve.knots)
+    } else {
+      total -= edge_integral(to, from, @concrete.curve.knots)
+    }
+
+    from = to
+  }
+
+  Vec3.of(along.scale(total.x) + across.scale(total.y), total.z)
+}
+
+fn Section.fiber(
+  self,
+  point: Vec2<F64>,
+  plane: Plane,
+  along: Vec2<F64>,
+  across: Vec2<F64>,
+) -> Fiber {
+  strain = plane.strain(point)
+  Fiber { u: along.dot(point), v: across.dot(point), strain, stress: @concrete.stress(strain) }
+}
+
+// Cuts an edge at each knot that it passes. The first knot is the neutral axis itself.
+fn edge_integral(low: Fiber, high: Fiber, knots: [Knot]) -> Vec3<F64> {
+  var total = vec3(0.0, 0.0, 0.0), start = low
+  for knot in knots[knots.partition_point(knot => knot.strain <= low.strain)..] {
+    if knot.strain >= high.strain { break }
+    part = (knot.strain - low.strain) / (high.strain - low.strain)
+    cut = Fiber {
+      u: low.u + part * (high.u - low.u),
+      v: low.v + part * (high.v - low.v),
+      strain: knot.strain,
+      stress: knot.stress,
+    }
+
+    total += piece_integral(start, cut)
+    start = cut
+  }
+
+  total + piece_integral(start, high)
+}
+
+// Within a band the integrand is a cubic, for which Simpson's rule is exact.
+fn piece_integral(from: Fiber, to: Fiber) -> Vec3<F64> {
+  middle = integrand((from.u + to.u) / 2.0, (from.v + to.v) / 2.0, (from.stress + to.stress) / 2.0)
+  ends = integrand(from.u, from.v, from.stress) + integrand(to.u, to.v, to.stress)
+  (ends + middle.scale(4.0)).scale((to.v - from.v) / 6.0)
+}
+
+// The stress times (u, v, 1), integrated along the neutral axis from 0 to u.
+fn integrand(u: F64, v: F64, stress: F64) -> Vec3<F64> { vec3(u / 2.0, v, 1.0).scale(u * stress) }

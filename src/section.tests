@@ -1,0 +1,63 @@
+import ./fiber_model
+import ./geometry { Outline }
+import ./samples {
+  bilinear_concrete, channel_section, ell, is_near, plastic_steel, points, rectangular_section,
+}
+
+fn plane(at_centroid: F64, x: F64, y: F64) -> Plane { Plane { at_centroid, slope: vec2(x, y) } }
+
+fn without_bars(outline: Outline) -> Section {
+  Section(Layout { outline, bars: [], cover: 0 }, 20, bilinear_concrete(), plastic_steel())
+}
+
+test "an L's area and centroid" {
+  section = without_bars(ell())
+  expect is_near(section.area, 200_000.0)
+  expect is_near(section.centroid.x, 220.0) and is_near(section.centroid.y, 220.0)
+}
+
+test "even strain loads the bars and the concrete that they don't displace" {
+  steel_area = 400.0 * pi
+  forces = rectangular_section().forces(plane(0.001, 0.0, 0.0))
+  expect is_near(forces.thrust, (10.0 * (150_000.0 - steel_area) + 200.0 * steel_area) / 1e3)
+  expect is_near(forces.mx, 0.0) and is_near(forces.my, 0.0)
+}
+
+test "a triangle of stress on one corner is a pyramid" {
+  // The stress is 20 MPa at the corner (300, 500), and 0 at 100 mm along each face.
+  forces = without_bars(samples.rectangle(300, 500)).forces(plane(-0.006, 2e-5, 2e-5))
+  thrust = 20.0 * 5000.0 / 3.0 / 1e3
+  expect is_near(forces.thrust, thrust)
+  expect is_near(forces.mx, thrust * 0.225) and is_near(forces.my, thrust * 0.125)
+}
+
+type Step = Int where -100 <= it <= 100
+
+test "concrete never pulls, and carries nothing once it's all stretched" (
+  a: Step,
+  b: Step,
+  c: Step,
+) {
+  section = without_bars(Outline(points(fiber_model.channel_corners)))
+  tilted = plane(F64(a) * 2e-5, F64(b) * 5e-8, F64(c) * 5e-8)
+  forces = section.forces(tilted)
+  expect forces.thrust >= -1e-9
+  if section.strain_range(tilted).1 <= 0.0 {
+    expect forces == Forces { thrust: 0.0, mx: 0.0, my: 0.0 }
+  }
+}
+
+test "clipping agrees with a sum over fibers" (a: Step, b: Step, c: Step) {
+  tilted = plane(F64(a) * 2e-5, F64(b) * 5e-8, F64(c) * 5e-8)
+  forces = channel_section().forces(tilted)
+  (thrust, mx, my) =
+    fiber_model.channel().forces(tilted.at_centroid, tilted.slope.x, tilted.slope.y)
+  expect is_near(forces.thrust, thrust, 0.2)
+  expect is_near(forces.mx, mx, 0.05) and is_near(forces.my, my, 0.05)
+}
+
+test "each of the three limits can be the first" {
+  expect is_near(rectangular_section().limit_ratio(plane(0.0, 0.0, 0.0035 / 250.0)), 1.0)
+  expect is_near(rectangular_section().limit_ratio(plane(-0.025, 0.0, 0.0)), 0.5)
+  expect is_near(channel_section().limit_ratio(plane(0.002, 0.0, 0.0)), 1.0)
+}
