@@ -8,6 +8,12 @@ import ./materials { Concrete, Knot, Steel }
 // greatest, and a positive `my` the side where x is greatest.
 pub data Forces { thrust: F64, mx: F64, my: F64 }
 
+pub fn Forces.is_zero(self) -> Bool { @thrust == 0.0 and @mx == 0.0 and @my == 0.0 }
+
+pub fn Forces.divided_by(self, divisor: F64) -> Forces {
+  Forces { thrust: @thrust / divisor, mx: @mx / divisor, my: @my / divisor }
+}
+
 // Plane sections stay plane, so strain is linear. `slope` is per mm, and points to the squeezed
 // side.
 pub data Plane { at_centroid: F64, slope: Vec2<F64> }
@@ -20,6 +26,7 @@ pub type Section {
   pub readonly area: F64,
   pub readonly centroid: Vec2<F64>,
   pub readonly bar_area: F64,
+  size: Vec2<F64>,  // how far the outline reaches from the centroid, in x and in y
   corners: List<Vec2<F64>>,
   bars: List<Vec2<F64>>,
   concrete: Concrete,
@@ -48,11 +55,14 @@ pub fn Section.new(
   centroid = origin + moment.scale(1.0 / signed_area)
   var corners = layout.outline.edges.map(edge => edge.from.in_mm() - centroid)
   if signed_area < 0.0 { corners.reverse() }
+  var size = vec2(0.0, 0.0)
+  for corner in corners { size = size.max(corner.abs()) }
   bars = layout.bars.map(bar => bar.in_mm() - centroid)
   Section {
     area: signed_area.abs(),
     centroid,
     bar_area: bar_area(diameter),
+    size,
     corners,
     bars,
     concrete,
@@ -85,6 +95,21 @@ pub fn Section.limit_ratio(self, plane: Plane) -> F64 {
   var in_bars = 0.0
   for bar in @bars { in_bars = max(in_bars, plane.strain(bar).abs()) }
   max(ratio, in_bars / @steel.curve.last_strain())
+}
+
+// Searches work on forces and strains as vectors, in the order (my, mx, thrust). The section's size
+// makes the three parts comparable, and the dot product of the two vectors is the work done.
+pub fn Section.to_vector(self, forces: Forces) -> Vec3<F64> {
+  vec3(forces.my * 1e3 / @size.x, forces.mx * 1e3 / @size.y, forces.thrust)
+}
+
+pub fn Section.to_plane(self, strain: Vec3<F64>) -> Plane {
+  Plane { at_centroid: strain.z, slope: strain.xy().over(@size) }
+}
+
+// Scales a strain vector, which mustn't be zero, until the section reaches its limit.
+pub fn Section.limit_plane(self, strain: Vec3<F64>) -> Plane {
+  @to_plane(strain.scale(1.0 / @limit_ratio(@to_plane(strain))))
 }
 
 pub fn Section.forces(self, plane: Plane) -> Forces {

@@ -1,0 +1,137 @@
+// Finds how much of a section's capacity a load uses.
+import math { pi }
+import vectors { Vec3 }
+import ./equilibrium { settle }
+import ./roots { find_root }
+import ./section { Forces, Plane, Section }
+
+// The section's state once the load has grown to its limit. The load is `share` times `forces`.
+pub data Limit { plane: Plane, forces: Forces, share: F64 }
+
+pub type Rating =
+  | unloaded
+  | carried(limit: Limit, under_load: Plane)
+  | overloaded(Limit)
+  | unbalanced  // no balance was found
+
+pub fn Rating.passes(self) -> Bool { self is :unloaded | :carried(_, _) }
+
+pub fn Rating.limit(self) -> Limit? {
+  match self {
+    :carried(limit, _) | :overloaded(limit) => limit
+    :unloaded | :unbalanced => none
+  }
+}
+
+pub fn Rating.share(self) -> F64? {
+  if self is :unloaded { 0.0 } else { @limit()?.share }
+}
+
+pub fn rate(section: Section, load: Forces) -> Rating {
+  // The searches only propose. A load passes only if it's within the limit, and the section's
+  // forces balance the load itself with no material past the end of its curve.
+  claim if result.passes() {
+    load.is_zero()
+      or (result is :carried(limit, plane)
+        and is_limit(section, load, limit)
+        and limit.share <= 1.0
+        and carries(section, load, plane, limit.forces))
+  }
+
+  if load.is_zero() { return :unloaded }
+  limit = find_limit(section, load) else return :unbalanced
+  if not (limit.share <= 1.0) { return :overloaded(limit) }
+  if carries(section, load, limit.plane, limit.forces) { return :carried(limit, limit.plane) }
+  plane = settle(section, load, plane => carries(section, load, plane, limit.forces))
+    else return :unbalanced
+  :carried(limit, plane)
+}
+
+// How far forces may be from a balance, as a part of the capacity, and a strain from its limit.
+const tolerance = 1e-7
+
+fn is_close(section: Section, a: Forces, b: Forces, capacity: Forces) -> Bool {
+  error = section.to_vector(a) - section.to_vector(b)
+  error.is_finite()
+    and error.max_abs_component() <= tolerance * section.to_vector(capacity).max_abs_component()
+}
+
+pub fn is_limit(section: Section, load: Forces, limit: Limit) -> Bool {
+  limit.share > 0.0
+    and limit.forces == section.forces(limit.plane)
+    and (section.limit_ratio(limit.plane) - 1.0).abs() <= tolerance
+    and is_close(section, load.divided_by(limit.share), limit.forces, limit.forces)
+}
+
+pub fn carries(section: Section, load: Forces, plane: Plane, capacity: Forces) -> Bool {
+  section.limit_ratio(plane) <= 1.0 + tolerance
+    and is_close(section, load, section.forces(plane), capacity)
+}
+
+// The limit surface can fold, so that a growing load meets it more than once. That's rare unless a
+// curve falls after its peak, but several searches are always compared.
+const limits_compared = 8
+const max_attempts = 64
+
+// Returns the lowest limit found, or none if the load is zero or no balance is found.
+pub fn find_limit(section: Section, load: Forces) -> Limit? {
+  claim if result is some(limit) { is_limit(section, load, limit) }
+
+  wanted = section.to_vector(load)
+  ahead = try direction(wanted)
+  var lowest: Limit? = none, found = 0
+  for attempt in 0..max_attempts {
+    invariant if lowest is some(limit) { is_limit(section, load, limit) }
+
+    plane = search(section, ahead, attempt)
+    forces = section.forces(plane)
+    limit = Limit { plane, forces, share: wanted.dot(ahead) / section.to_vector(forces).dot(ahead) }
+    if not is_limit(section, load, limit) { continue }
+    if lowest is none or (lowest is some(other) and limit.share > other.share) { lowest = limit }
+    found += 1
+    if found == limits_compared { break }
+  }
+
+  lowest
+}
+
+// Multiples of this angle spread evenly round a circle.
+const golden_angle = 2.399963229728653
+
+// Moves and tilts the neutral axis, to find a plane at the limit whose forces point `ahead`.
+//
+// A section always does positive work on its own strain. So a strain that's turned a quarter circle
+// to one side has forces that lean to that side, and two nested searches each start with their root
+// bracketed: the inner one cancels the forces to the `side`, and the outer one those that point
+// `up`. If the inner one has several roots, the outer one may end at a jump between them, so each
+// attempt uses other axes and another first guess.
+fn search(section: Section, ahead: Vec3<F64>, attempt: Int) -> Plane {
+  first_side = ahead.unit_perpendicular() else panic("a unit vector has a perpendicular")
+  side = turned(first_side, ahead.cross(first_side), golden_angle * F64(attempt))
+  up = ahead.cross(side)
+  guess = 1.2 * F64(attempt).sin()
+
+  var plane = section.limit_plane(ahead), heading = ahead
+  _ = find_root(-pi / 2.0, pi / 2.0, guess, tolerance / 100.0, pitch => {
+    pitched = turned(ahead, up, pitch)
+    _ = find_root(-pi / 2.0, pi / 2.0, guess, tolerance / 10_000.0, yaw => {
+      plane = section.limit_plane(turned(pitched, side, yaw))
+      heading = section.to_vector(section.forces(plane)).normalize_or_zero()
+      heading.dot(side)
+    })
+
+    heading.dot(up)
+  })
+
+  plane
+}
+
+fn turned(from: Vec3<F64>, towards: Vec3<F64>, angle: F64) -> Vec3<F64> {
+  from.scale(angle.cos()) + towards.scale(angle.sin())
+}
+
+// Dividing first keeps a tiny vector's length from rounding to 0.
+fn direction(vector: Vec3<F64>) -> Vec3<F64>? {
+  largest = vector.max_abs_component()
+  vector.map(component => component / largest).normalize()
+}

@@ -1,0 +1,143 @@
+import vectors { vec2 }
+import ./fiber_model
+import ./geometry { Outline }
+import ./layout { Layout }
+import ./materials { Concrete }
+import ./samples {
+  bilinear_concrete, channel_section, is_near, knots, plastic_steel, points, rectangular_section,
+}
+
+fn share(section: Section, thrust: F64, mx: F64, my: F64) -> F64 {
+  rate(section, Forces { thrust, mx, my }).share() else panic("no balance was found")
+}
+
+test "pure thrust, by hand" {
+  // The bars' area is 1256.637 mm², and the concrete's is 150,000 less that.
+  expect is_near(share(rectangular_section(), 3603.186, 0.0, 0.0), 1.0)
+  expect is_near(share(rectangular_section(), -628.3185 / 2.0, 0.0, 0.0), 0.5)
+}
+
+test "the balanced point, by hand" {
+  // The far bars just yield, so the neutral axis is 262.5 mm deep. The concrete gives 675 kN at
+  // 56.25 mm and 450 kN at 162.5 mm, and the bars 301.593 kN and -314.159 kN.
+  expect is_near(share(rectangular_section(), 1112.434, each(293.3067, -293.3067), 0.0), 1.0)
+}
+
+test "a load passes just inside the capacity, and fails just outside it" {
+  expect rate(rectangular_section(), Forces { thrust: 1112.43, mx: 293.30, my: 0.0 }).passes()
+  expect not rate(rectangular_section(), Forces { thrust: 1112.44, mx: 293.31, my: 0.0 }).passes()
+}
+
+test "no load uses no capacity, and a share is in proportion to its load" {
+  expect share(channel_section(), 0.0, 0.0, 0.0) == 0.0
+  scale = each(1e-200, 1e-9, 1e9)
+  scaled = share(channel_section(), 900.0 * scale, 80.0 * scale, -40.0 * scale)
+  expect is_near(scaled / scale, share(channel_section(), 900.0, 80.0, -40.0))
+}
+
+test "the checks refuse forces that miss the load, and a strain that's past its limit" {
+  section = rectangular_section()
+  load = Forces { thrust: 1000.0, mx: 100.0, my: 50.0 }
+  :carried(limit, plane) = rate(section, load) else panic("this load passes")
+  expect is_limit(section, load, limit) and carries(section, load, plane, limit.forces)
+  expect not is_limit(section, Forces { ..load, my: 50.001 }, limit)
+  expect not is_limit(section, load, Limit { ..limit, share: limit.share * 0.999 })
+  expect not is_limit(section, load, Limit { ..limit, forces: load, share: 1.0 })
+  expect not carries(section, Forces { ..load, mx: 100.001 }, plane, limit.forces)
+
+  crushed = Plane { at_centroid: 0.004, slope: vec2(0.0, 0.0) }
+  forces = section.forces(crushed)
+  expect not is_limit(section, forces, Limit { plane: crushed, forces, share: 1.0 })
+  expect not carries(section, forces, crushed, forces)
+  expect not Rating.unbalanced.passes()
+}
+
+type Step = Int where -100 <= it <= 100
+
+test "the fiber model carries each load at its limit" (thrust: Step, mx: Step, my: Step) {
+  if (thrust, mx, my) == (0, 0, 0) { return }
+  load = Forces { thrust: F64(thrust) * 30.0, mx: F64(mx) * 3.0, my: F64(my) * 3.0 }
+  limit = find_limit(channel_section(), load) else panic("no balance was found")
+
+  model = fiber_model.channel()
+  (a, b, c) = (limit.plane.at_centroid, limit.plane.slope.x, limit.plane.slope.y)
+  carried = model.forces(a, b, c)
+  expect is_near(carried.0, load.thrust / limit.share, 1.0)
+  expect is_near(carried.1, load.mx / limit.share, 0.2)
+  expect is_near(carried.2, load.my / limit.share, 0.2)
+
+  // The centroid is at (230, 140). Nothing is past its limit, and something has reached it.
+  in_concrete = fiber_model.channel_corners.map(((x, y)) => a + b * F64(x - 230) + c * F64(y - 140))
+  in_bars = model.bars.map(((x, y)) => (a + b * F64(x - 230) + c * F64(y - 140)).abs())
+  expect in_concrete.all(strain => strain < 0.0038 + 1e-9)
+  expect in_bars.all(strain => strain < 0.01 + 1e-9)
+  expect in_concrete.any(strain => is_near(strain, 0.0038, 1e-9))
+    or in_bars.any(strain => is_near(strain, 0.01, 1e-9))
+    or in_concrete.all(strain => strain > 0.0)
+}
+
+test "the fiber model carries each load that passes" (thrust: Step, mx: Step, my: Step) {
+  load = Forces { thrust: F64(thrust) * 10.0, mx: F64(mx), my: F64(my) }
+  :carried(_, plane) = rate(channel_section(), load) else return
+  carried = fiber_model.channel().forces(plane.at_centroid, plane.slope.x, plane.slope.y)
+  expect is_near(carried.0, load.thrust, 1.0)
+  expect is_near(carried.1, load.mx, 0.2) and is_near(carried.2, load.my, 0.2)
+}
+
+test "forces that the section reaches within its limits pass" (a: Step, b: Step, c: Step) {
+  section = rectangular_section()
+  plane = Plane { at_centroid: F64(a) * 3e-5, slope: vec2(F64(b) * 8e-8, F64(c) * 8e-8) }
+  if section.limit_ratio(plane) > 1.0 { return }
+  forces = section.forces(plane)
+  expect share(section, forces.thrust, forces.mx, forces.my) <= 1.0 + 1e-6
+}
+
+fn section_of(corners: [(Int, Int)], bars: [(Int, Int)], concrete: Concrete) -> Section {
+  layout = Layout { outline: Outline(points(corners)), bars: points(bars), cover: 0 }
+  Section(layout, 25, concrete, plastic_steel())
+}
+
+test "moving, reversing or turning the drawing changes no share" (n: Step, a: Step, b: Step) {
+  (thrust, mx, my) = (F64(n) * 30.0, F64(a) * 3.0, F64(b) * 3.0)
+  corners = fiber_model.channel_corners
+  bars = fiber_model.channel().bars
+  concrete = bilinear_concrete()
+  expected = share(section_of(corners, bars, concrete), thrust, mx, my)
+
+  moved = section_of(
+    corners.reversed().map(((x, y)) => (x + 99_000, y - 70_000)),
+    bars.map(((x, y)) => (x + 99_000, y - 70_000)),
+    concrete,
+  )
+  expect is_near(share(moved, thrust, mx, my), expected, 1e-5)
+
+  // Turning by the angle of a 3-4-5 triangle keeps every coordinate whole.
+  rotated = section_of(
+    corners.map(((x, y)) => ((4 * x - 3 * y) / 5, (3 * x + 4 * y) / 5)),
+    bars.map(((x, y)) => ((4 * x - 3 * y) / 5, (3 * x + 4 * y) / 5)),
+    concrete,
+  )
+  expect is_near(share(rotated, thrust, 0.6 * my + 0.8 * mx, 0.8 * my - 0.6 * mx), expected, 1e-5)
+}
+
+test "where the limit surface folds, the lower limit counts" {
+  // The concrete is at its crushing strain at both 1163.9 and 1165.3 kN of this pull.
+  bars = fiber_model.channel().bars
+  section = section_of(fiber_model.channel_corners, bars, bilinear_concrete())
+  load = Forces { thrust: -2940.0, mx: 6.0, my: -90.0 }
+  expect is_near(share(section, load.thrust, load.mx, load.my), 2940.0 / 1163.9108)
+  expect not rate(section, load.divided_by(2940.0 / 1164.5)).passes()
+}
+
+test "awkward sections and curves still balance" (thrust: Step, mx: Step, my: Step) {
+  stress_block = knots([(0.0, 0.0), (0.00045, 0.0), (0.000451, 25.0), (0.003, 25.0)])
+  brittle = knots([(0.0, 0.0), (0.002, 60.0), (0.0025, 6.0), (0.01, 6.0)])
+  for curve in [stress_block, brittle] {
+    one_bar = section_of([(0, 0), (900, 0), (0, 700)], [(30, 30)], Concrete(curve))
+    wall_corners = [(0, 0), (6000, 6000), (5900, 6100), (-100, 100)]
+    wall = section_of(wall_corners, [(50, 150), (5850, 5950)], Concrete(curve))
+    for section in [one_bar, wall] {
+      expect share(section, F64(thrust) * 30.0, F64(mx), F64(my)) >= 0.0
+    }
+  }
+}
