@@ -5,6 +5,8 @@ import ./layout { Layout }
 import ./materials { Concrete, Knot, Steel }
 import ./section { Section }
 
+pub const example: Str = embed "../examples/column.json"
+
 pub fn is_near(actual: F64, expected: F64, tolerance: F64 = 1e-6) -> Bool {
   (actual - expected).abs() <= tolerance
 }

@@ -1,0 +1,69 @@
+import ./samples { example, point }
+
+fn refusal(from: Str, to: Str) -> Text {
+  _ = parse(example.replace(from, to)) catch e { return e.message }
+  "accepted"
+}
+
+test "the example is read, with its load cases in order" {
+  column = parse(example)
+  expect column.layout.outline.edges.size == 4 and column.layout.cover == 40
+  expect column.layout.bars.size == 8 and column.layout.bars[1] == point(200, 56)
+  expect column.bar_sizes == [16, 20, 25, 32, 40]
+  expect column.concrete.squash_strain == 0.002 and column.steel.curve.last_strain() == 0.045
+  expect column.cases.map(case => case.name) == ["gravity", "wind north", "wind east", "uplift"]
+  expect column.cases[2].load == Forces { thrust: 1800.0, mx: 210.0, my: -300.0 }
+  expect column.cases[3].load == Forces { thrust: -450.0, mx: 120.0, my: 0.0 }
+}
+
+test "positions are rounded to the nearest micrometer" {
+  column = parse(example.replace("[200, 56]", "[212.1320344, 56.0996]"))
+  expect column.layout.bars[1] == Point { x: 212_132, y: 56_100 }
+}
+
+test "a mistake is refused, with its place in the file" {
+  expect refusal(`"mx": 520`, `"Mx": 520`)
+    == `"loads[1]": line 14: Mx isn't allowed here. Did you mean mx?`
+  expect refusal("4200", "42 00") == "must be JSON, but has a syntax error at line 13, column 38"
+  expect refusal(`"cover": 40,`, "") == `"cover": is needed`
+  expect refusal("[400, 0]", "[400, 0, 0]") == `"outline[1][2]": has the wrong number of items`
+}
+
+test "a number that's out of range is refused" {
+  expect refusal(`"cover": 40`, `"cover": -1`) == `"cover": must be from 0 to 100,000 mm`
+  expect refusal("[16,", "[0,") == `"bar_sizes[0]": must be above 0, and at most 100,000 mm`
+  expect refusal("[16,", "[15.8751,")
+    == `"bar_sizes[0]": must have at most 3 digits after the point`
+  expect refusal("[400, 0]", "[1e9, 0]") == `"outline[1][0]": must be within 100,000 mm of 0`
+  expect refusal("[0.0035, 20]", "[3.5, 20]") == `"concrete[5][0]": a strain must be from 0 to 1`
+  expect refusal("4200", `"NaN"`) == `"loads[0].thrust": must be within 1e12 of 0`
+}
+
+test "a concrete curve with tension in it is refused" {
+  expect refusal("[[0, 0], [0.0005", "[[-0.0001, -3], [0, 0], [0.0005")
+    == `"concrete[0][0]": a strain must be from 0 to 1`
+  expect refusal("[0.0035, 20]", "[0.0035, -20]")
+    == `"concrete[5][1]": a stress must be from 0 to 1,000,000 MPa`
+}
+
+test "a bad outline or curve is refused" {
+  expect refusal("[400, 0], [400, 600]", "[400, 600], [400, 0]")
+    == `"outline": edges 1 and 3 cross or touch`
+  expect refusal("[400, 0]", "[0, 0]") == `"outline": corner 2 repeats the one before it`
+  expect refusal("[400, 0], [400, 600], ", "") == `"outline": at least three corners are needed`
+  expect refusal("[[0, 0], [0.002175", "[[0.002175") == `"steel": a curve must start at [0, 0]`
+  expect refusal("[0.0035, 20]", "[0.0015, 20]")
+    == `"concrete": each strain must be at least 1e-9 more than the one before it`
+}
+
+// The items of one of the example's lists that are written over several lines.
+fn items_of(field: Str) -> Str {
+  (_, some(rest)) = example.cut_text("\"{field}\": [") else panic("the example has that field")
+  rest.cut_text("\n  ]").0
+}
+
+test "there must be a bar, a size and a load case" {
+  expect refusal(items_of("bars"), "") == `"bars": at least one bar is needed`
+  expect refusal("[16, 20, 25, 32, 40]", "[]") == `"bar_sizes": at least one size is needed`
+  expect refusal(items_of("loads"), "") == `"loads": at least one load case is needed`
+}
