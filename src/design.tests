@@ -1,0 +1,65 @@
+import ./column { LoadCase }
+import ./samples { bilinear_concrete, is_near, plastic_steel, rectangular_layout }
+import ./section { Forces }
+
+// Its four bars pull 1.5708 kN for each mm² of diameter squared, and fit up to 40 mm.
+fn tie(bar_sizes: [Diameter], pulls: [Int]) -> Column {
+  Column {
+    layout: rectangular_layout(),
+    bar_sizes: copy bar_sizes,
+    concrete: bilinear_concrete(),
+    steel: plastic_steel(),
+    cases: pulls.map(pull => LoadCase {
+      name: "",
+      load: Forces { thrust: -F64(pull), mx: 0.0, my: 0.0 },
+    }),
+  }
+}
+
+test "the lightest size that passes is recommended, wherever it's listed" {
+  expect design(tie([32, 16, 25, 20, 25], [628])).recommended == 20
+  expect design(tie([32, 16, 25, 20, 25], [629])).recommended == 25
+}
+
+test "one failing case rules a size out" {
+  expect design(tie([20, 25], [100, 700, 100])).recommended == 25
+}
+
+test "a size that's strong enough but lacks cover isn't recommended" {
+  result = design(tie([25, 50, 32], [3000]))
+  expect result.recommended is none
+  expect result.trials[1].outcome is :refused(misfits) and misfits.size == 4
+  expect result.nearest_miss() == 32
+  expect design(tie([50], [1])).nearest_miss() is none
+}
+
+test "a case with no balance fails its size, and governs" {
+  ratings: List<Rating> = [:unloaded, :unbalanced, :unloaded]
+  expect governing_case(ratings) == 1
+  expect not Trial { diameter: 20, outcome: :rated(ratings) }.passes()
+}
+
+table BarSize | diameter: Int {
+  small       | 12
+  medium      | 20
+  large       | 40
+  unfit       | 41
+}
+
+type Pull = Int where 0 <= it <= 3000
+type Pulls = List<Pull> where it.size <= 6
+
+test "a tie's design matches a hand calculation" (sizes: Set<BarSize>, pulls: Pulls) {
+  diameters = sizes.keys().map(size => size.diameter)
+  result = design(tie(diameters.map(diameter => Diameter(diameter)), pulls))
+  enough = diameters.filter(d => d <= 40 and pulls.all(pull => F64(pull) <= 1.570796 * F64(d * d)))
+  expect result.recommended == enough.min().map(diameter => Diameter(diameter))
+
+  for i, diameter in diameters {
+    :rated(ratings) = result.trials[i].outcome else continue
+    for case, pull in pulls {
+      expected = F64(pull) / (1.5707963268 * F64(diameter * diameter))
+      expect ratings[case].share() is some(share) and is_near(share, expected)
+    }
+  }
+}
