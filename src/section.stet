@@ -33,7 +33,7 @@ pub type Section {
   steel: Steel,
 }
 
-pub fn bar_area(diameter: Diameter) -> F64 { pi * F64(diameter) * F64(diameter) / 4.0 }
+fn area_of_bar(diameter: Diameter) -> F64 { pi * F64(diameter) * F64(diameter) / 4.0 }
 
 pub fn Section.new(
   layout: Layout,
@@ -61,7 +61,7 @@ pub fn Section.new(
   Section {
     area: signed_area.abs(),
     centroid,
-    bar_area: bar_area(diameter),
+    bar_area: area_of_bar(diameter),
     size,
     corners,
     bars,
