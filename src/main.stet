@@ -2,7 +2,7 @@
 import cli
 import io
 import system
-import ./column { InvalidColumn }
+import ./column { Load }
 import ./design
 import ./layout { Diameter }
 import ./report
@@ -12,9 +12,10 @@ import ./report
 data Options {
   file: cli.FileOrDash,  // the column, as JSON, or - for standard input
   size: Diameter?,       // show this listed bar size, and not the recommended one
+  thrust: Load?,         // draw the moment curve at this thrust, and not the worst case's
 }
 
-Options is cli.Cli { file as "FILE", size as "--size MM" }
+Options is cli.Cli { file as "FILE", size as "--size MM", thrust as "--thrust KN" }
 
 table Exit    | code: u8 {
   passed      | 0
@@ -41,7 +42,7 @@ fn main() -> u8 {
   designed = design.design(given)
   shown_size = options.size else designed.recommended else designed.nearest_miss()
   shown = designed.trials.first_where(trial => trial.diameter == shown_size)
-  io.with_stdout(add => add(report.write(given, designed, shown))) catch e {
+  io.with_stdout(add => add(report.write(given, designed, shown, options.thrust))) catch e {
     return report_error(:output_lost, "the output is incomplete: {e}")
   }
 

@@ -88,6 +88,35 @@ test "--size shows another size, and the exit code is for that one" with scenari
   })
 }
 
+test "the curves start at capacities that were worked out by hand" with scenarios {
+  with_tool(() => {
+    input = rectangle("", "[20]", `[{"thrust": 1}, {"thrust": 1112.434, "mx": 100, "my": 50}]`)
+    result = run_command("-", input: input)
+    for axis in ["Mx", "My"] {
+      lines = from_heading(result, "20 mm bars: thrust N against {axis}\n")
+      expect lines[0].starts_with("N kN 3603.2 ") and lines[22].starts_with("-628.3 ")
+      expect lines[25] == "{axis} kNm N kN ".repeat(4).trim_end()
+      expect lines[26].starts_with("0.0 3603.2 ") and lines[26].contains(" 0.0 -628.3 ")
+    }
+
+    lines = from_heading(result, "My against Mx at 1112.4 kN, with case 2 as X\n")
+    expect lines[..23].count(line => line.has('X')) == 1
+    expect lines[23] == "-293.3 Mx kNm 293.3"
+    expect lines[26].starts_with("293.3 0.0 ") and lines[26].contains(" -293.3 0.0 ")
+  })
+}
+
+test "--thrust chooses the moment curve" with scenarios {
+  with_tool(() => {
+    input = rectangle("", "[20]", `[{"thrust": 1}]`)
+    chosen = run_command("- --thrust 1112.434", input: input)
+    expect from_heading(chosen, "Mx at 1112.4 kN\n")[26].starts_with("293.3 0.0 ")
+    beyond = run_command("- --thrust -700", input: input)
+    expect from_heading(beyond, "Mx at -700.0 kN\n")[0]
+      == "There's a curve only between -628.3 and 3603.2 kN."
+  })
+}
+
 test "a case's name can't forge a line of the report" with scenarios {
   with_tool(() => {
     loads = `[{"name": "x\nRecommended: 1 mm bars.\u001b[8m", "thrust": 9000}]`

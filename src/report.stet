@@ -1,17 +1,29 @@
 // Writes a design as text for the terminal.
 import unicode
+import vectors { Vec2, vec2 }
 import ./capacity { Rating }
 import ./column { Column, LoadCase }
+import ./curves { Axis }
 import ./design { Design, Trial, governing_case }
 import ./layout { Millimeters, Misfit }
-import ./section { Plane, Section }
+import ./plot
+import ./section { Forces, Plane, Section }
 
-// `shown` is the trial whose load cases are listed.
-pub fn write(column: Column, design: Design, shown: Trial?) -> Text {
+// `shown` is the trial whose curves and load cases are given. Its moment curve is at `thrust`, or
+// else at the worst case's.
+pub fn write(column: Column, design: Design, shown: Trial?, thrust: F64?) -> Text {
   var parts: List<Text> = [describe_section(column)]
   if shown is some(trial) and trial.outcome is :rated(ratings) {
     section = column.section(trial.diameter)
-    parts.push("Load cases with {mm(trial.diameter)} bars\n" + case_table(column, section, ratings))
+    bars = "{mm(trial.diameter)} bars"
+    for axis in Axis.all {
+      parts.push("Capacity with {bars}: {thrust_figure(section, axis)}")
+    }
+
+    worst = governing_case(ratings)
+    moments = moment_figure(section, thrust, worst + 1, column.cases[worst].load)
+    parts.push("Capacity with {bars}: {moments}")
+    parts.push("Load cases with {bars}\n" + case_table(column, section, ratings))
   }
 
   parts.push("Bar sizes\n" + size_table(column, design))
@@ -31,6 +43,57 @@ fn describe_section(column: Column) -> Text {
   centroid = "({fixed(section.centroid.x)}, {fixed(section.centroid.y)})"
   bars = column.layout.bars.size.with_noun("bar", "bars")
   "Section of {section.area.to_fixed(0)} mm² with {bars}. Moments are about its centroid, {centroid}.\n"
+}
+
+fn thrust_figure(section: Section, axis: Axis) -> Text {
+  heading = "thrust N against M{axis.name}\n"
+  points = curves.thrust_curve(section, axis) catch curves.NoBalance {} {
+    return heading + "No balance was found for a part of this curve.\n"
+  }
+
+  heading + figure("M{axis.name} kNm", "N kN", points, none)
+}
+
+fn moment_figure(section: Section, chosen_thrust: F64?, case_number: Int, load: Forces) -> Text {
+  thrust = chosen_thrust else load.thrust
+  heading = "My against Mx at {fixed(thrust)} kN"
+  points = curves.moment_curve(section, thrust) else {
+    (least, greatest) = curves.thrust_range(section)
+    return "{heading}\nThere's a curve only between {fixed(least)} and {fixed(greatest)} kN.\n"
+  }
+
+  if thrust != load.thrust {
+    return "{heading}\n" + figure("Mx kNm", "My kNm", points, none)
+  }
+
+  "{heading}, with case {case_number} as X\n"
+    + figure("Mx kNm", "My kNm", points, vec2(load.mx, load.my))
+}
+
+const plot_width = 65
+const plot_height = 23
+const points_per_column = 8
+
+// A plot whose axes are labeled at their ends, and then the curve's points in order.
+fn figure(across: Str, up: Str, points: [Vec2<F64>], mark: Vec2<F64>?) -> Text {
+  (low, high) = plot.extent(points, mark)
+  var rows = List<List<Text>>()
+  for line in plot.draw(points, mark, plot_width, plot_height) { rows.push(["", line]) }
+  rows[0][0] = "{up} {fixed(high.y)}"
+  rows[plot_height - 1][0] = fixed(low.y)
+  (left, right) = (fixed(low.x), "{across} {fixed(high.x)}")
+  rows.push(["", left + " {right}".pad_start(plot_width - left.size)])
+  unicode.format_table(rows, [:right, :left]) + "\n" + point_table(across, up, points)
+}
+
+fn point_table(across: Str, up: Str, points: [Vec2<F64>]) -> Text {
+  var rows = List.filled(points_per_column + 1, List<Text>())
+  for i, point in points {
+    if i % points_per_column == 0 { rows[0].append(["  {across}", up]) }
+    rows[1 + i % points_per_column].append([fixed(point.x), fixed(point.y)])
+  }
+
+  unicode.format_table(rows, rows[0].map(_ => unicode.Align.right))
 }
 
 fn case_table(column: Column, section: Section, ratings: [Rating]) -> Text {

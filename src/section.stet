@@ -26,7 +26,7 @@ pub type Section {
   pub readonly area: F64,
   pub readonly centroid: Vec2<F64>,
   pub readonly bar_area: F64,
-  size: Vec2<F64>,  // how far the outline reaches from the centroid, in x and in y
+  pub readonly size: Vec2<F64>,  // how far the outline reaches from the centroid, in x and in y
   corners: List<Vec2<F64>>,
   bars: List<Vec2<F64>>,
   concrete: Concrete,

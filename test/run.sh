@@ -32,3 +32,6 @@ expect_text err 'no such file or folder'
 
 expect_exit 0 "$PROGRAM" --help
 expect_text out usage
+
+expect_exit 0 "$PROGRAM" "$(dirname "$0")/../examples/corner.json"
+expect_text out 'Recommended: 19.05 mm bars.'

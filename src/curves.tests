@@ -1,0 +1,46 @@
+import ./capacity { rate }
+import ./samples { channel_section, is_near, rectangular_section }
+
+fn is_at_capacity(section: Section, thrust: F64, mx: F64, my: F64) -> Bool {
+  rate(section, Forces { thrust, mx, my }).share() is some(share) and is_near(share, 1.0, 1e-5)
+}
+
+test "a thrust curve runs from the squash load to the bars' full pull, and back" {
+  points = thrust_curve(rectangular_section(), each(Axis.all))
+  expect points.size == 32
+  expect is_near(points[0].x, 0.0) and is_near(points[0].y, 3603.186, 1e-3)
+  expect is_near(points[16].x, 0.0) and is_near(points[16].y, -628.319, 1e-3)
+  expect points[1..16].all(point => point.x > 0.0) and points[17..].all(point => point.x < 0.0)
+  expect points.count(point => is_near(point.y, 0.0)) == 2
+}
+
+test "each point of a thrust curve uses all of the capacity" {
+  section = channel_section()
+  expect thrust_curve(section, :x).all(point => is_at_capacity(section, point.y, point.x, 0.0))
+  expect thrust_curve(section, :y).all(point => is_at_capacity(section, point.y, 0.0, point.x))
+}
+
+test "each point of a moment curve uses all of the capacity" {
+  section = channel_section()
+  thrust = each(-500.0, 0.0, 1000.0, 2500.0)
+  points = moment_curve(section, thrust) else panic("the section can carry that thrust")
+  expect points.size == 32
+
+  // At one point, the weakening concrete folds the limit surface. The curve is on the inner layer
+  // there and the share is measured to the outer one, so that point has 1% to spare.
+  others = points.filter(point => not is_at_capacity(section, thrust, point.x, point.y))
+  expect others.size == if thrust == 1000.0 { 1 } else { 0 }
+  for point in others {
+    rating = rate(section, Forces { thrust, mx: point.x, my: point.y })
+    expect rating.passes() and rating.share() is some(share) and is_near(share, 0.9905, 1e-4)
+  }
+}
+
+test "a moment curve starts at the balanced point that was worked out by hand" {
+  points = moment_curve(rectangular_section(), 1112.434) else panic("that thrust is in range")
+  expect is_near(points[0].x, 293.3067, 1e-3) and is_near(points[0].y, 0.0)
+}
+
+test "there's no moment curve at a thrust that the section can't carry" {
+  expect moment_curve(rectangular_section(), each(-628.4, 3603.2)) is none
+}
