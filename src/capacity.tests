@@ -30,6 +30,7 @@ test "a load passes just inside the capacity, and fails just outside it" {
 
 test "no load uses no capacity, and a share is in proportion to its load" {
   expect share(channel_section(), 0.0, 0.0, 0.0) == 0.0
+  expect share(channel_section(), 0.0, 0.0, 5e-324) == 0.0
   scale = each(1e-200, 1e-9, 1e9)
   scaled = share(channel_section(), 900.0 * scale, 80.0 * scale, -40.0 * scale)
   expect is_near(scaled / scale, share(channel_section(), 900.0, 80.0, -40.0))

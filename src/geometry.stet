@@ -119,6 +119,21 @@ pub fn Outline.new(corners: [Point]) -> Outline {
   Outline { edges }
 }
 
+// The area in mm², which is negative if the corners go clockwise, and the centroid in mm. The sums
+// are exact, so a thin outline that's far from the origin loses nothing to rounding.
+pub fn Outline.area_and_centroid(self) -> (F64, Vec2<F64>) {
+  var twice_area = i128(0), x = i128(0), y = i128(0)
+  for edge in @edges {
+    twice_triangle = i128(edge.side(Point { x: 0, y: 0 }))
+    twice_area += twice_triangle
+    x += twice_triangle * (edge.from.x + edge.to.x)
+    y += twice_triangle * (edge.from.y + edge.to.y)
+  }
+
+  area = F64(twice_area) / F64(2 * units_per_mm * units_per_mm)
+  (area, vec2(F64(x), F64(y)).scale(1.0 / F64(3 * units_per_mm * twice_area)))
+}
+
 // Counts the edges that a ray to the right crosses. A point on an edge may go either way.
 pub fn Outline.contains(self, point: Point) -> Bool {
   crossings = @edges.count(edge => {

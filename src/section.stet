@@ -8,7 +8,8 @@ import ./materials { Concrete, Knot, Steel }
 // greatest, and a positive `my` the side where x is greatest.
 pub data Forces { thrust: F64, mx: F64, my: F64 }
 
-pub fn Forces.is_zero(self) -> Bool { @thrust == 0.0 and @mx == 0.0 and @my == 0.0 }
+// Forces so small that a float couldn't hold their share of a capacity count as zero.
+pub fn Forces.is_zero(self) -> Bool { @thrust.abs() + @mx.abs() + @my.abs() < 1e-250 }
 
 pub fn Forces.divided_by(self, divisor: F64) -> Forces {
   Forces { thrust: @thrust / divisor, mx: @mx / divisor, my: @my / divisor }
@@ -41,18 +42,7 @@ pub fn Section.new(
   concrete: Concrete,
   steel: Steel,
 ) -> Section {
-  // Measuring from a corner keeps the sums accurate when the drawing is far from its origin.
-  origin = layout.outline.edges[0].from.in_mm()
-  var signed_area = 0.0, moment = vec2(0.0, 0.0)
-  for edge in layout.outline.edges {
-    from = edge.from.in_mm() - origin
-    to = edge.to.in_mm() - origin
-    triangle = from.cross(to) / 2.0
-    signed_area += triangle
-    moment += (from + to).scale(triangle / 3.0)
-  }
-
-  centroid = origin + moment.scale(1.0 / signed_area)
+  (signed_area, centroid) = layout.outline.area_and_centroid()
   var corners = layout.outline.edges.map(edge => edge.from.in_mm() - centroid)
   if signed_area < 0.0 { corners.reverse() }
   var size = vec2(0.0, 0.0)

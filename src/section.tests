@@ -1,5 +1,5 @@
 import ./fiber_model
-import ./geometry { Outline }
+import ./geometry { Outline, Point }
 import ./samples {
   bilinear_concrete, channel_section, ell, is_near, plastic_steel, points, rectangular_section,
 }
@@ -14,6 +14,15 @@ test "an L's area and centroid" {
   section = without_bars(ell())
   expect is_near(section.area, 200_000.0)
   expect is_near(section.centroid.x, 220.0) and is_near(section.centroid.y, 220.0)
+}
+
+test "a long sliver has an area and a centroid" {
+  section = without_bars(Outline([
+    Point { x: -100_000_000, y: -100_000_000 },
+    Point { x: 100_000_000, y: 99_999_999 },
+    Point { x: 99_999_999, y: 99_999_998 },
+  ]))
+  expect section.area == 5e-7 and is_near(section.centroid.x, 33_333.333)
 }
 
 test "even strain loads the bars and the concrete that they don't displace" {
