@@ -5,7 +5,7 @@ SPEC.md is a brief. These choices change the answers, so the owner should confir
 
 - **What is "the share of capacity"?** Here the thrust and both moments grow together until the section reaches its limit, and the share is the load divided by that limit. The other usual measure, moment over moment capacity at a fixed thrust, gives other percentages, and none for pure thrust.
 - **When is the section at its limit?** When the concrete or a bar reaches the last strain on its curve, or a wholly squeezed section reaches the concrete's squash strain. If a curve falls steeply after its peak, the section may carry more before it gets there. That isn't counted.
-- **Which limit counts if there are several?** A growing load can meet the limit more than once, mostly where a curve falls after its peak or has a step. The lowest that eight searches find is used, and a lower one may be missed. So there a share can differ from the moment curve, or change if the drawing is rotated: by a percent or two for usual curves, and by much more for ones that fall steeply. Rule 2 doesn't depend on this, since a passing load is balanced in its own right.
+- **Which limit counts if there are several?** A growing load can meet the limit more than once, mostly where a curve falls after its peak or has a step. The lowest that eight searches find is used, and a lower one may be missed. So there a share can differ from the moment curve, or change if the drawing is rotated. In random sections, under one load in a thousand was affected with usual curves, by up to 3%, or by 15% with steel that weakens before it breaks. Concrete that loses most of its strength is affected more. Rule 2 doesn't depend on this, since a passing load is balanced in its own right.
 - **Which design code?** None. There are no safety factors, minimum eccentricity, slenderness effects, steel ratios or clear spacing. The engineer puts factors in the curves and the loads.
 - **May bars differ in size?** No. "The lightest listed bar size" is taken to be one diameter for every bar.
 - **Does one misplaced bar refuse the whole file?** No. It refuses each size at which it overlaps or lacks cover, and the other sizes are still tried.

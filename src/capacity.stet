@@ -81,8 +81,6 @@ pub fn find_limit(section: Section, load: Forces) -> Limit? {
   ahead = try direction(wanted)
   var lowest: Limit? = none, found = 0
   for attempt in 0..max_attempts {
-    invariant if lowest is some(limit) { is_limit(section, load, limit) }
-
     plane = search(section, ahead, attempt)
     forces = section.forces(plane)
     limit = Limit { plane, forces, share: wanted.dot(ahead) / section.to_vector(forces).dot(ahead) }

@@ -62,13 +62,13 @@ proof fn nearest_point_decides(edge: Edge, center: Point, diameter: Int) {
 
   a = approach(edge, center, diameter)
   nearest_point_is_on_the_edge(a)
-  distance_is_quadratic(edge, center, diameter, 0, 1)
-  distance_is_quadratic(edge, center, diameter, 1, 1)
-  distance_is_quadratic(edge, center, diameter, a.along, a.length_squared)
+  distance_is_quadratic(edge, center, diameter, 0, 1)                       // the start
+  distance_is_quadratic(edge, center, diameter, 1, 1)                       // the end
+  distance_is_quadratic(edge, center, diameter, a.along, a.length_squared)  // the foot
   prove every part: Int, whole: Int {
     if edge.is_in_circle_at(part, whole, center, diameter) { a.is_nearest_inside() }
   } by {
-    distance_is_quadratic(edge, center, diameter, part, whole)
+    distance_is_quadratic(edge, center, diameter, part, whole)  // any other point
     no_point_is_nearer(a, part, whole)
   }
 }
