@@ -23,6 +23,23 @@ test "the balanced point, by hand" {
   expect is_near(share(rectangular_section(), 1112.434, each(293.3067, -293.3067), 0.0), 1.0)
 }
 
+test "a wholly squeezed, bent section, by hand" {
+  // The pivot is 3/7 of the way down, so a strain of 0.001 at one face goes with 0.00275 at the
+  // other. The concrete gives 3000 kN, less 428.571 kN at 154.762 mm from the center. The bars give
+  // 301.593 kN and 140.272 kN, at 200 mm.
+  concrete = Concrete(bilinear_concrete().curve.knots, 0.002)
+  section = Section(samples.rectangular_layout(), 20, concrete, plastic_steel())
+  expect is_near(share(section, 3013.2936, each(98.5907, -98.5907), 0.0), 1.0)
+}
+
+test "steel that fails in compression before the concrete does, by hand" {
+  // At a strain of 0.001, the bars are at 200 MPa and the concrete is at 10 MPa.
+  steel = materials.Steel(knots([(0.0, 0.0), (0.001, 200.0)]))
+  section = Section(samples.rectangular_layout(), 20, bilinear_concrete(), steel)
+  expect is_near(share(section, 1738.761, 0.0, 0.0), 1.0)
+  expect not rate(section, Forces { thrust: 1739.0, mx: 0.0, my: 0.0 }).passes()
+}
+
 test "a load passes just inside the capacity, and fails just outside it" {
   expect rate(rectangular_section(), Forces { thrust: 1112.43, mx: 293.30, my: 0.0 }).passes()
   expect not rate(rectangular_section(), Forces { thrust: 1112.44, mx: 293.31, my: 0.0 }).passes()
@@ -75,6 +92,7 @@ test "the fiber model carries each load at its limit" (thrust: Step, mx: Step, m
   expect in_concrete.any(strain => is_near(strain, 0.0038, 1e-9))
     or in_bars.any(strain => is_near(strain, 0.01, 1e-9))
     or in_concrete.all(strain => strain > 0.0)
+  expect model.is_at_limit(a, b, c)
 }
 
 test "the fiber model carries each load that passes" (thrust: Step, mx: Step, my: Step) {
@@ -83,6 +101,7 @@ test "the fiber model carries each load that passes" (thrust: Step, mx: Step, my
   carried = fiber_model.channel().forces(plane.at_centroid, plane.slope.x, plane.slope.y)
   expect is_near(carried.0, load.thrust, 1.0)
   expect is_near(carried.1, load.mx, 0.2) and is_near(carried.2, load.my, 0.2)
+  expect fiber_model.channel().survives(plane.at_centroid, plane.slope.x, plane.slope.y)
 }
 
 test "forces that the section reaches within its limits pass" (a: Step, b: Step, c: Step) {

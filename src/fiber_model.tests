@@ -7,6 +7,7 @@ pub data Model {
   bars: List<(Int, Int)>,
   diameter: F64,
   concrete: List<(F64, F64)>,
+  squash_strain: F64,
   steel: List<(F64, F64)>,
 }
 
@@ -51,6 +52,33 @@ pub fn Model.forces(self, a: F64, b: F64, c: F64) -> (F64, F64, F64) {
   (thrust / 1e3, mx / 1e6, my / 1e6)
 }
 
+// Whether the section survives the strain a + bx + cy, by the three limits as NOTES.md gives them.
+pub fn Model.survives(self, a: F64, b: F64, c: F64) -> Bool {
+  (center_x, center_y) = @centroid()
+  corners = @blocks.flat_map(((left, bottom, right, top)) => {
+    [(left, bottom), (right, bottom), (right, top), (left, top)]
+  })
+
+  in_concrete = corners.map(((x, y)) => a + b * (F64(x) - center_x) + c * (F64(y) - center_y))
+  in_bars = @bars.map(((x, y)) => a + b * (F64(x) - center_x) + c * (F64(y) - center_y))
+  crushing = @concrete[@concrete.size - 1].0
+  breaking = @steel[@steel.size - 1].0
+  if in_concrete.any(strain => strain > crushing) { return false }
+  if in_bars.any(strain => strain > breaking or strain < -breaking) { return false }
+  if in_concrete.any(strain => strain < 0.0) { return true }
+
+  // Eurocode 2, figure 6.1: pivot C is this part of the depth in from the most squeezed face.
+  depth = 1.0 - @squash_strain / crushing
+  sorted = in_concrete.sorted()
+  (1.0 - depth) * sorted[sorted.size - 1] + depth * sorted[0] <= @squash_strain
+}
+
+// Whether that strain is at the limit, to one part in a million.
+pub fn Model.is_at_limit(self, a: F64, b: F64, c: F64) -> Bool {
+  (less, more) = (1.0 - 1e-6, 1.0 + 1e-6)
+  @survives(less * a, less * b, less * c) and not @survives(more * a, more * b, more * c)
+}
+
 fn Model.centroid(self) -> (F64, F64) {
   var area = 0, x = 0, y = 0
   for (left, bottom, right, top) in @blocks {
@@ -68,6 +96,7 @@ pub fn channel() -> Model {
     bars: [(50, 50), (250, 50), (450, 50), (50, 350), (450, 250)],
     diameter: 25.0,
     concrete: [(0.0, 0.0), (0.001, 22.0), (0.002, 30.0), (0.0038, 25.5)],
+    squash_strain: 0.002,
     steel: [(0.0, 0.0), (0.002, 400.0), (0.01, 460.0)],
   }
 }

@@ -48,6 +48,24 @@ test "cases are listed in their order, with shares that were worked out by hand"
   })
 }
 
+test "the axis's angle is counterclockwise from x, with the squeezed side on its left"
+    with scenarios {
+  // In a square with a bar in each corner, these loads put the axis along a face or a diagonal.
+  input = """
+    \{"outline": [[0, 0], [400, 0], [400, 400], [0, 400]], "cover": 30,
+     "bars": [[50, 50], [350, 50], [350, 350], [50, 350]], "bar_sizes": [20],
+     "concrete": [[0, 0], [0.002, 20], [0.0035, 20]],
+     "steel": [[0, 0], [0.0025, 500], [0.05, 500]],
+     "loads": [\{"mx": 9}, \{"mx": 9, "my": -9}, \{"my": -9}, \{"mx": -9, "my": -9},
+               \{"mx": -9}, \{"mx": -9, "my": 9}, \{"my": 9}, \{"mx": 9, "my": 9}]}
+    """
+  with_tool(() => {
+    rows = from_heading(run_command("-", input: input), "Load cases with 20 mm bars\n")[1..=8]
+    expect rows.map(row => row.words().list()[6])
+      == ["0.0°", "45.0°", "90.0°", "135.0°", "180.0°", "-135.0°", "-90.0°", "-45.0°"]
+  })
+}
+
 test "if no size passes, the nearest is shown, and an overload never reads 100.0%" with scenarios {
   with_tool(() => {
     result = run_command("-", input: rectangle("", "[20, 16]", `[{"thrust": -628.33}]`))

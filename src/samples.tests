@@ -48,9 +48,12 @@ pub fn rectangular_section() -> Section {
 }
 
 // The section that the fiber model's `channel` describes.
-pub fn channel_section() -> Section {
-  model = fiber_model.channel()
+pub fn channel_section() -> Section { channel_like(fiber_model.channel()) }
+
+// The channel's outline, with a model's bars and materials.
+pub fn channel_like(model: fiber_model.Model) -> Section {
   outline = Outline(points(fiber_model.channel_corners))
   layout = Layout { outline, bars: points(model.bars), cover: 30 }
-  Section(layout, 25, Concrete(knots(model.concrete)), Steel(knots(model.steel)))
+  concrete = Concrete(knots(model.concrete), model.squash_strain)
+  Section(layout, 25, concrete, Steel(knots(model.steel)))
 }

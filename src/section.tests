@@ -70,3 +70,22 @@ test "each of the three limits can be the first" {
   expect is_near(rectangular_section().limit_ratio(plane(-0.025, 0.0, 0.0)), 0.5)
   expect is_near(channel_section().limit_ratio(plane(0.002, 0.0, 0.0)), 1.0)
 }
+
+test "a strain that's scaled to its limit is at the fiber model's limit" {
+  // The first steel breaks before the concrete fails, even when both are squeezed.
+  model = fiber_model.Model {
+    ..fiber_model.channel(),
+    squash_strain: each(0.001, 0.002, 0.0038),
+    steel: [(0.0, 0.0), (each(0.0015, 0.003, 0.01), 400.0)],
+  }
+
+  section = samples.channel_like(model)
+  for even in [-9.0, -1.0, 0.1, 1.0, 3.0, 5.0, 9.0] {
+    for x in -2..=2 {
+      for y in -2..=2 {
+        limit = section.limit_plane(vec3(F64(x), F64(y), even))
+        expect model.is_at_limit(limit.at_centroid, limit.slope.x, limit.slope.y)
+      }
+    }
+  }
+}
