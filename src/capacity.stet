@@ -27,6 +27,17 @@ pub fn Rating.share(self) -> F64? {
   if self is :unloaded { 0.0 } else { @limit()?.share }
 }
 
+// The thrusts and both moments agree to one part in ten million of the capacity. A moment counts as
+// the force that would cause it from the section's farthest reach.
+pub spec fn balances(section: Section, load: Forces, forces: Forces, capacity: Forces) -> Bool {
+  (arm_x, arm_y) = (section.size.x, section.size.y)
+  in_bending = max((capacity.my * 1e3 / arm_x).abs(), (capacity.mx * 1e3 / arm_y).abs())
+  allowed = 1e-7 * max(in_bending, capacity.thrust.abs())
+  (load.thrust - forces.thrust).abs() <= allowed
+    and (load.mx * 1e3 / arm_y - forces.mx * 1e3 / arm_y).abs() <= allowed
+    and (load.my * 1e3 / arm_x - forces.my * 1e3 / arm_x).abs() <= allowed
+}
+
 pub fn rate(section: Section, load: Forces) -> Rating {
   // The searches only propose. A load passes only if it's within the limit, and the section's
   // forces balance the load itself with no material past the end of its curve.
@@ -37,6 +48,18 @@ pub fn rate(section: Section, load: Forces) -> Rating {
         and limit.share <= 1.0
         and carries(section, load, plane, limit.forces))
   }
+
+  // The same from the engineer's side, without the checks' own words or their tolerance.
+  claim if result is :carried(limit, plane) {
+    section.is_within_curves(plane) and balances(section, load, section.forces(plane), limit.forces)
+  }
+
+  claim if result is :unloaded {
+    load.thrust.abs() < 1e-250 and load.mx.abs() < 1e-250 and load.my.abs() < 1e-250
+  }
+
+  // A load is called an overload only if the section reaches its limit under a part of it.
+  claim if result is :overloaded(limit) { is_limit(section, load, limit) and limit.share > 1.0 }
 
   if load.is_zero() { return :unloaded }
   limit = find_limit(section, load) else return :unbalanced
@@ -51,6 +74,8 @@ pub fn rate(section: Section, load: Forces) -> Rating {
 const tolerance = 1e-7
 
 fn is_close(section: Section, a: Forces, b: Forces, capacity: Forces) -> Bool {
+  claim if result { balances(section, a, b, capacity) }
+
   error = section.to_vector(a) - section.to_vector(b)
   error.is_finite()
     and error.max_abs_component() <= tolerance * section.to_vector(capacity).max_abs_component()

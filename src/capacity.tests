@@ -70,6 +70,15 @@ test "the checks refuse forces that miss the load, and a strain that's past its 
   expect not Rating.unbalanced.passes()
 }
 
+test "a strain that's a millionth off its limit isn't at it, and one that's past it carries nothing" {
+  section = rectangular_section()
+  factor = each(1.0 - 1e-6, 1.0, 1.0 + 1e-6)
+  plane = Plane { at_centroid: 0.0035 * factor, slope: vec2(0.0, 0.0) }
+  forces = section.forces(plane)
+  expect is_limit(section, forces, Limit { plane, forces, share: 1.0 }) == (factor == 1.0)
+  expect carries(section, forces, plane, forces) == (factor <= 1.0)
+}
+
 type Step = Int where -100 <= it <= 100
 
 test "the fiber model carries each load at its limit" (thrust: Step, mx: Step, my: Step) {

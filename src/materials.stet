@@ -8,6 +8,8 @@ pub data Knot { strain: Strain, stress: Stress }
 
 // Straight lines that join the knots, from the origin up to the strain at which the material fails.
 pub type Curve { pub readonly knots: List<Knot> } where knots.size >= 2
+  claim @knots[0].strain == 0.0 and @knots[0].stress == 0.0
+  claim every i in 1..@knots.size { @knots[i].strain - @knots[i - 1].strain >= 1e-9 }
 
 pub table CurveProblem | message: Str {
   too_short            | "a curve needs at least two points"
@@ -31,7 +33,11 @@ fn Curve.new(knots: [Knot]) -> Curve {
   Curve { knots: copy knots }
 }
 
-pub fn Curve.last_strain(self) -> F64 { @knots[@knots.size - 1].strain }
+pub fn Curve.last_strain(self) -> F64 {
+  claim 0.9e-9 <= result <= 1.0
+
+  @knots[@knots.size - 1].strain
+}
 
 // Rounding can put a strain a hair past the last knot, where the curve is taken to be level.
 fn Curve.stress(self, strain: F64) -> F64 {

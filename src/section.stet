@@ -62,6 +62,8 @@ pub fn Section.new(
 
 // The least and the greatest strain in the concrete.
 pub fn Section.strain_range(self, plane: Plane) -> (F64, F64) {
+  claim result.1.is_nan() or every corner in @corners { plane.strain(corner) <= result.1 }
+
   var least = F64.infinity(), greatest = -F64.infinity()
   for corner in @corners {
     least = min(least, plane.strain(corner))
@@ -71,9 +73,20 @@ pub fn Section.strain_range(self, plane: Plane) -> (F64, F64) {
   (least, greatest)
 }
 
+// No concrete is squeezed, and no bar is squeezed or stretched, past the last strain on its curve,
+// to about one part in ten million. Strain is linear, so the concrete's is greatest at a corner.
+pub spec fn Section.is_within_curves(self, plane: Plane) -> Bool {
+  crushing = 1.00000011 * @concrete.curve.last_strain()
+  breaking = 1.00000011 * @steel.curve.last_strain()
+  (every corner in @corners { plane.strain(corner) <= crushing })
+    and every bar in @bars { plane.strain(bar).abs() <= breaking }
+}
+
 // How near the plane is to failing the section, as a factor that's 1 at the first limit to be
 // reached.
 pub fn Section.limit_ratio(self, plane: Plane) -> F64 {
+  claim if result <= 1.0000001 { @is_within_curves(plane) }
+
   (least, greatest) = @strain_range(plane)
   crushing_strain = @concrete.curve.last_strain()
 
@@ -83,8 +96,44 @@ pub fn Section.limit_ratio(self, plane: Plane) -> F64 {
   var ratio = max(greatest / crushing_strain, at_pivot / @concrete.squash_strain)
 
   var in_bars = 0.0
-  for bar in @bars { in_bars = max(in_bars, plane.strain(bar).abs()) }
+  for done, bar in @bars {
+    invariant in_bars.is_nan()
+      or every other in @bars[..done] { plane.strain(other).abs() <= in_bars }
+
+    in_bars = max(in_bars, plane.strain(bar).abs())
+  }
+
+  proof ratio_bounds_strain(greatest, crushing_strain)
+  proof ratio_bounds_strain(in_bars, @steel.curve.last_strain())
+  spec is_within = max(ratio, in_bars / @steel.curve.last_strain()) <= 1.0000001
+  prove if is_within { greatest / crushing_strain <= 1.0000001 }
+  prove if is_within { in_bars / @steel.curve.last_strain() <= 1.0000001 }
+  prove if is_within { greatest <= 1.00000011 * crushing_strain }
+  prove if is_within { in_bars <= 1.00000011 * @steel.curve.last_strain() }
+  prove if is_within {
+    every corner in @corners { plane.strain(corner) <= 1.00000011 * crushing_strain }
+  }
+
+  prove if is_within {
+    every bar in @bars {
+      plane.strain(bar).abs() <= 1.00000011 * @steel.curve.last_strain()
+    }
+  }
+
   max(ratio, in_bars / @steel.curve.last_strain())
+}
+
+// A quotient is rounded, so it gives a bound that's a hair wider.
+proof fn ratio_bounds_strain(strain: F64, limit: F64) {
+  require 0.9e-9 <= limit <= 1.0
+
+  claim if strain / limit <= 1.0000001 { strain <= 1.00000011 * limit }
+
+  if 0.0 <= strain <= 2.0 {
+    prove if strain / limit <= 1.0000001 { strain <= 1.00000011 * limit }
+  } else if strain > 2.0 {
+    prove strain / limit >= 2.0
+  }
 }
 
 // Searches work on forces and strains as vectors, in the order (my, mx, thrust). The section's size
