@@ -41,6 +41,8 @@ pub fn Curve.last_strain(self) -> F64 {
 
 // Rounding can put a strain a hair past the last knot, where the curve is taken to be level.
 fn Curve.stress(self, strain: F64) -> F64 {
+  claim result >= 0.0
+
   above = @knots.partition_point(knot => knot.strain < strain)
   if above == 0 { return 0.0 }
   low = @knots[above - 1]
@@ -70,8 +72,9 @@ pub fn Concrete.new(knots: [Knot], squash_strain: F64? = none) -> Concrete {
 }
 
 pub fn Concrete.stress(self, strain: F64) -> F64 {
-  // Stretched concrete carries nothing.
+  // Stretched concrete carries nothing, and squeezed concrete never pulls.
   claim if strain <= 0.0 { result == 0.0 }
+  claim result >= 0.0
 
   if strain <= 0.0 { 0.0 } else { @curve.stress(strain) }
 }

@@ -20,7 +20,7 @@ test "the squash strain is the last one at the peak, unless it's given" {
   expect bilinear_concrete().squash_strain == 0.0035
   expect Concrete(falling).squash_strain == 0.002
   expect Concrete(falling, 0.003).squash_strain == 0.003
-  expect Concrete(falling, each(0.0, -0.001, 0.004)) fails :bad_squash_strain
+  expect Concrete(falling, each(0.0, 5e-10, -0.001, 0.004)) fails :bad_squash_strain
 }
 
 test "a curve that no material has is refused" {
@@ -29,6 +29,8 @@ test "a curve that no material has is refused" {
   expect Concrete(knots([(0.0, 5.0), (0.002, 20.0)])) fails :not_from_origin
   expect Concrete(knots([(0.0, 0.0), (0.002, 20.0), (0.002, 25.0)])) fails :strains_not_rising
   expect Steel(knots([(0.0, 0.0), (0.002, 400.0), (0.001, 500.0)])) fails :strains_not_rising
+  expect Concrete(knots([(0.0, 0.0), (5e-10, 20.0)])) fails :strains_not_rising
   expect Concrete(knots([(0.0, 0.0), (0.002, 0.0)])) fails :no_strength
   expect Steel(knots([(0.0, 0.0), (0.002, 400.0), (0.05, 0.0)])) fails :slack_steel
+  expect Steel(knots([(0.0, 0.0), (0.002, 0.0), (0.05, 400.0)])) fails :slack_steel
 }

@@ -2,7 +2,7 @@
 import math { pi }
 import vectors { Vec2, Vec3, vec2, vec3 }
 import ./layout { Diameter, Layout }
-import ./materials { Concrete, Knot, Steel }
+import ./materials { Concrete, Curve, Steel }
 
 // In kN and kNm, about the outline's centroid. A positive `mx` squeezes the side where y is
 // greatest, and a positive `my` the side where x is greatest.
@@ -165,7 +165,10 @@ pub fn Section.forces(self, plane: Plane) -> Forces {
 }
 
 // A point on the outline. `u` runs along the neutral axis, and `v` across it to the squeezed side.
-data Fiber { u: F64, v: F64, strain: F64, stress: F64 }
+type Fiber { u: F64, v: F64, strain: F64, stress: F64 }
+  // Concrete never carries tension, whether the stress was looked up or came from a knot.
+  claim @stress >= 0.0
+  claim if @strain <= 0.0 { @stress == 0.0 }
 
 // Integrates the concrete's stress times (x, y, 1), in N and mm.
 //
@@ -181,9 +184,9 @@ fn Section.concrete_resultant(self, plane: Plane) -> Vec3<F64> {
   for corner in @corners {
     to = @fiber(corner, plane, along, across)
     if from.strain <= to.strain {
-      total += edge_integral(from, to, @concrete.curve.knots)
+      total += edge_integral(from, to, @concrete.curve)
     } else {
-      total -= edge_integral(to, from, @concrete.curve.knots)
+      total -= edge_integral(to, from, @concrete.curve)
     }
 
     from = to
@@ -204,7 +207,10 @@ fn Section.fiber(
 }
 
 // Cuts an edge at each knot that it passes. The first knot is the neutral axis itself.
-fn edge_integral(low: Fiber, high: Fiber, knots: [Knot]) -> Vec3<F64> {
+fn edge_integral(low: Fiber, high: Fiber, curve: Curve) -> Vec3<F64> {
+  proved require not (high.strain < low.strain)
+
+  knots = curve.knots
   var total = vec3(0.0, 0.0, 0.0), start = low
   for knot in knots[knots.partition_point(knot => knot.strain <= low.strain)..] {
     if knot.strain >= high.strain { break }
@@ -225,10 +231,17 @@ fn edge_integral(low: Fiber, high: Fiber, knots: [Knot]) -> Vec3<F64> {
 
 // Within a band the integrand is a cubic, for which Simpson's rule is exact.
 fn piece_integral(from: Fiber, to: Fiber) -> Vec3<F64> {
+  // Stress is spread along the piece, so one that crossed the neutral axis would load its far side.
+  proved require not (from.strain < 0.0 < to.strain) and not (to.strain < 0.0 < from.strain)
+
   middle = integrand((from.u + to.u) / 2.0, (from.v + to.v) / 2.0, (from.stress + to.stress) / 2.0)
   ends = integrand(from.u, from.v, from.stress) + integrand(to.u, to.v, to.stress)
   (ends + middle.scale(4.0)).scale((to.v - from.v) / 6.0)
 }
 
 // The stress times (u, v, 1), integrated along the neutral axis from 0 to u.
-fn integrand(u: F64, v: F64, stress: F64) -> Vec3<F64> { vec3(u / 2.0, v, 1.0).scale(u * stress) }
+fn integrand(u: F64, v: F64, stress: F64) -> Vec3<F64> {
+  proved require stress >= 0.0
+
+  vec3(u / 2.0, v, 1.0).scale(u * stress)
+}

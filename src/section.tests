@@ -56,6 +56,27 @@ test "concrete never pulls, and carries nothing once it's all stretched" (
   }
 }
 
+type Megapascals = Int where 0 <= it <= 60
+
+test "whatever its curve, concrete pushes only from the squeezed side of the axis" (
+  stresses: [Megapascals; 4],
+  a: Step,
+  b: Step,
+  c: Step,
+) {
+  middle = List.filled_by(4, i => (F64(i + 1) * 5e-4, F64(stresses[i])))
+  concrete = Concrete(samples.knots([(0.0, 0.0)] + middle + [(0.0035, 1.0)]))
+  layout = Layout { outline: ell(), bars: [], cover: 0 }
+  section = Section(layout, 20, concrete, plastic_steel())
+  tilted = plane(F64(a) * 2e-5, F64(b) * 5e-8, F64(c) * 5e-8)
+  forces = section.forces(tilted)
+  expect forces.thrust >= -1e-9
+  if forces.thrust > 1e-3 {
+    acts_at = vec2(forces.my, forces.mx).scale(1e3 / forces.thrust)
+    expect 0.0 < tilted.strain(acts_at) <= section.strain_range(tilted).1
+  }
+}
+
 test "clipping agrees with a sum over fibers" (a: Step, b: Step, c: Step) {
   tilted = plane(F64(a) * 2e-5, F64(b) * 5e-8, F64(c) * 5e-8)
   forces = channel_section().forces(tilted)
