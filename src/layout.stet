@@ -1,5 +1,5 @@
 // Whether bars of a given size fit where the engineer put them.
-import ./geometry { Outline, Point }
+import ./geometry { Edge, Outline, Point }
 
 // A Millimeters' `units` are the micrometers that the geometry uses.
 pub type Millimeters = Decimal(3)
@@ -13,23 +13,48 @@ pub data Layout { outline: Outline, bars: List<Point>, cover: Cover }
 pub type Fault = outside | lacks_cover(edge: Int) | overlaps(bar: Int)
 pub data Misfit { bar: Int, fault: Fault }
 
+// Whether some point of the edge is within the cover of the bar's surface.
+spec fn Layout.is_too_near(self, edge: Edge, center: Point, diameter: Diameter) -> Bool {
+  any part: Int, whole: Int {
+    edge.is_in_circle_at(part, whole, center, diameter.units + 2 * @cover.units)
+  }
+}
+
+spec fn overlap(center: Point, other: Point, diameter: Diameter) -> Bool {
+  x = other.x - center.x
+  y = other.y - center.y
+  x * x + y * y < diameter.units * diameter.units
+}
+
 // The rule for a bar: its center is in the concrete, no point of any edge is within the cover of
 // its surface, and no other bar's center is within a diameter of its own.
 pub spec fn Layout.fits(self, index: Int, diameter: Diameter) -> Bool {
   center = @bars.get(index) else return false
-  is_covered = every edge in @outline.edges {
-    not any part: Int, whole: Int {
-      edge.is_in_circle_at(part, whole, center, diameter.units + 2 * @cover.units)
-    }
-  }
-
+  is_covered = every edge in @outline.edges { not @is_too_near(edge, center, diameter) }
   is_apart = every other_index, other in @bars {
-    x = other.x - center.x
-    y = other.y - center.y
-    other_index == index or x * x + y * y >= diameter.units * diameter.units
+    other_index == index or not overlap(center, other, diameter)
   }
 
   @outline.contains(center) and is_covered and is_apart
+}
+
+// Whether the bar has that fault, with the edge or the other bar that it names, and none that comes
+// before it: outside, then cover, then overlap.
+pub spec fn Layout.is_first_fault(self, index: Int, diameter: Diameter, fault: Fault) -> Bool {
+  center = @bars.get(index) else return false
+  match fault {
+    :outside => not @outline.contains(center)
+    :lacks_cover(number) => {
+      edge = @outline.edges.get(number - 1) else return false
+      @outline.contains(center) and @is_too_near(edge, center, diameter)
+    }
+    :overlaps(number) => {
+      other = @bars.get(number - 1) else return false
+      is_covered = every edge in @outline.edges { not @is_too_near(edge, center, diameter) }
+      is_another = number - 1 != index
+      @outline.contains(center) and is_covered and is_another and overlap(center, other, diameter)
+    }
+  }
 }
 
 // Returns the first thing that's wrong with a bar.
@@ -37,6 +62,7 @@ fn Layout.fault(self, index: Size, diameter: Diameter) -> Fault? {
   require index < @bars.size
 
   claim (result is none) == @fits(index, diameter)
+  claim if result is some(fault) { @is_first_fault(index, diameter, fault) }
 
   center = @bars[index]
   if not @outline.contains(center) { return :outside }
@@ -63,6 +89,12 @@ pub fn Layout.misfits(self, diameter: Diameter) -> List<Misfit> {
 
   claim every misfit in result {
     1 <= misfit.bar <= @bars.size and not @fits(misfit.bar - 1, diameter)
+  }
+
+  // Each refusal gives a true reason, and a bar is listed once, in the bars' order.
+  claim every misfit in result { @is_first_fault(misfit.bar - 1, diameter, misfit.fault) }
+  claim every j in 0..result.size {
+    every i in 0..j { result[i].bar < result[j].bar }
   }
 
   var misfits = List<Misfit>()

@@ -56,3 +56,12 @@ test "the largest lengths don't overflow" {
   layout = Layout { outline, bars: points([(-99_999, -99_999)]), cover: 100_000 }
   expect layout.misfits(100_000) == [Misfit { bar: 1, fault: :lacks_cover(1) }]
 }
+
+test "a bar with several faults is listed once, with the first" {
+  layout = Layout { outline: ell(), bars: points([(-5, 400), (5, 400), (100, 590)]), cover: 40 }
+  expect layout.misfits(20) == [
+    Misfit { bar: 1, fault: :outside },
+    Misfit { bar: 2, fault: :lacks_cover(6) },
+    Misfit { bar: 3, fault: :lacks_cover(5) },
+  ]
+}
