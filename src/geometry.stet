@@ -1,6 +1,6 @@
 // The drawing of a section. Lengths here are whole micrometers, so every test is exact, and a bar
 // that has just the required cover is never refused through rounding.
-part geometry_proofs
+part geometry_proofs, winding_proofs
 
 import vectors { Vec2, vec2 }
 
@@ -88,6 +88,9 @@ pub fn Edge.enters_circle(self, center: Point, diameter: Int) -> Bool {
 
 // A polygon that neither crosses nor touches itself. Its edges are in the order they were given.
 pub type Outline { pub readonly edges: List<Edge> } where edges.size >= 3
+  // Each edge starts where the one before it ends, all the way round.
+  claim every i in 1..@edges.size { @edges[i].from == @edges[i - 1].to }
+  claim @edges[0].from == @edges[@edges.size - 1].to
 
 // Corners and edges are numbered from 1, and edge 1 joins corners 1 and 2.
 pub type OutlineProblem = too_few_corners | repeated_corner(Int) | edges_meet(Int, Int)
@@ -134,13 +137,44 @@ pub fn Outline.area_and_centroid(self) -> (F64, Vec2<F64>) {
   (area, vec2(F64(x), F64(y)).scale(1.0 / F64(3 * units_per_mm * twice_area)))
 }
 
+// Which quarter of the plane the corner is in, counted counterclockwise about `viewer`.
+spec fn quadrant(viewer: Point, corner: Point) -> Int {
+  if corner.y > viewer.y {
+    return if corner.x > viewer.x { 0 } else { 1 }
+  }
+
+  if corner.x > viewer.x { 3 } else { 2 }
+}
+
+// How many quadrants the viewer turns through, counterclockwise, to follow the edge.
+spec fn Edge.quarter_turns(self, viewer: Point) -> Int {
+  turns = quadrant(viewer, @to) - quadrant(viewer, @from)
+  if turns == 3 { return -1 }
+  if turns == -3 { return 1 }
+  if turns != 2 and turns != -2 { return turns }
+
+  // An edge reaches the opposite quadrant by one side of the viewer or the other. If it runs
+  // through the viewer, either answer will do.
+  cross = (@from.x - viewer.x) * (@to.y - viewer.y) - (@from.y - viewer.y) * (@to.x - viewer.x)
+  if cross > 0 { 2 } else if cross < 0 { -2 } else { turns }
+}
+
+// Whether the outline goes round the point an odd number of times. One that doesn't cross itself
+// goes round each point inside it once, and doesn't go round any other.
+pub spec fn Outline.surrounds(self, point: Point) -> Bool {
+  @edges.sum(edge => edge.quarter_turns(point)).floor_mod(8) == 4
+}
+
 // Counts the edges that a ray to the right crosses. A point on an edge may go either way.
 pub fn Outline.contains(self, point: Point) -> Bool {
-  crossings = @edges.count(edge => {
-    rises_past = edge.from.y <= point.y < edge.to.y
-    falls_past = edge.to.y <= point.y < edge.from.y
-    (rises_past and edge.side(point) > 0) or (falls_past and edge.side(point) < 0)
-  })
+  claim result == @surrounds(point)
 
-  crossings % 2 == 1
+  proof crossings_count_turns(@edges, point)
+  @edges.count(edge => edge.crosses_ray(point)) % 2 == 1
+}
+
+fn Edge.crosses_ray(self, point: Point) -> Bool {
+  rises_past = @from.y <= point.y < @to.y
+  falls_past = @to.y <= point.y < @from.y
+  (rises_past and @side(point) > 0) or (falls_past and @side(point) < 0)
 }

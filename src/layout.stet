@@ -35,7 +35,7 @@ pub spec fn Layout.fits(self, index: Int, diameter: Diameter) -> Bool {
     other_index == index or not overlap(center, other, diameter)
   }
 
-  @outline.contains(center) and is_covered and is_apart
+  @outline.surrounds(center) and is_covered and is_apart
 }
 
 // Whether the bar has that fault, with the edge or the other bar that it names, and none that comes
@@ -43,16 +43,16 @@ pub spec fn Layout.fits(self, index: Int, diameter: Diameter) -> Bool {
 pub spec fn Layout.is_first_fault(self, index: Int, diameter: Diameter, fault: Fault) -> Bool {
   center = @bars.get(index) else return false
   match fault {
-    :outside => not @outline.contains(center)
+    :outside => not @outline.surrounds(center)
     :lacks_cover(number) => {
       edge = @outline.edges.get(number - 1) else return false
-      @outline.contains(center) and @is_too_near(edge, center, diameter)
+      @outline.surrounds(center) and @is_too_near(edge, center, diameter)
     }
     :overlaps(number) => {
       other = @bars.get(number - 1) else return false
       is_covered = every edge in @outline.edges { not @is_too_near(edge, center, diameter) }
       is_another = number - 1 != index
-      @outline.contains(center) and is_covered and is_another and overlap(center, other, diameter)
+      @outline.surrounds(center) and is_covered and is_another and overlap(center, other, diameter)
     }
   }
 }
