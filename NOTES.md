@@ -29,3 +29,4 @@ SPEC.md is a brief. These choices change the answers, so the owner should confir
 - A share is rounded to the nearest 0.1%, but an overload reads at least 100.1%. Passing is decided before rounding.
 - If no size passes, the curves and cases are shown for the size whose worst share is least.
 - The moment curve is at the worst case's thrust by default. There's none at or beyond the thrust of an evenly stretched or squeezed section.
+- If a point of a curve can't be balanced, that curve is left out and the report says so. The load cases and the exit code don't depend on the curves.

@@ -71,7 +71,7 @@ pub fn rate(section: Section, load: Forces) -> Rating {
 }
 
 // How far forces may be from a balance, as a part of the capacity, and a strain from its limit.
-const tolerance = 1e-7
+pub const tolerance = 1e-7
 
 fn is_close(section: Section, a: Forces, b: Forces, capacity: Forces) -> Bool {
   claim if result { balances(section, a, b, capacity) }

@@ -1,9 +1,9 @@
 // Capacity curves, which are closed slices through the section's limit surface.
 import math { pi, tau }
 import vectors { Vec2, vec2, vec3 }
-import ./capacity { find_limit }
+import ./capacity { find_limit, tolerance }
 import ./roots { find_root }
-import ./section { Forces, Section }
+import ./section { Forces, Plane, Section }
 
 pub const point_count = 32
 
@@ -16,16 +16,18 @@ pub data NoBalance {}
 pub fn thrust_curve(section: Section, axis: Axis) -> List<Vec2<F64>> {
   // In meters. Any arm gives the same curve, but a typical one spreads the points well.
   arm = if axis is :x { section.size.y / 2000.0 } else { section.size.x / 2000.0 }
-  trace_loop(angle => {
-    (thrust, moment) = (angle.cos(), arm * angle.sin())
-    load = match axis {
-      :x => Forces { thrust, mx: moment, my: 0.0 }
-      :y => Forces { thrust, mx: 0.0, my: moment }
-    }
+  trace_loop(angle => thrust_point(section, axis, angle.cos(), arm * angle.sin()), point => point)
+}
 
-    limit = find_limit(section, load) else fail NoBalance {}
-    vec2(moment, thrust).scale(1.0 / limit.share)
-  })
+// Where a thrust and a moment that grow together reach the limit.
+fn thrust_point(section: Section, axis: Axis, thrust: F64, moment: F64) -> Vec2<F64> {
+  load = match axis {
+    :x => Forces { thrust, mx: moment, my: 0.0 }
+    :y => Forces { thrust, mx: 0.0, my: moment }
+  }
+
+  limit = find_limit(section, load) else fail NoBalance {}
+  vec2(moment, thrust).scale(1.0 / limit.share)
 }
 
 // The thrusts at the limit when the section is evenly stretched, and evenly squeezed.
@@ -35,49 +37,93 @@ pub fn thrust_range(section: Section) -> (F64, F64) {
   (stretched.thrust, squeezed.thrust)
 }
 
-// Returns (mx, my) points at one thrust, or none if that isn't inside `thrust_range`. The neutral
-// axis turns through a full circle, and at each tilt it's moved until the thrust balances.
-pub fn moment_curve(section: Section, thrust: F64) -> List<Vec2<F64>>? {
+// Whether the plane is at the section's limit, with the point's moments and that thrust. The thrust
+// may be off by one part in ten million of the range of thrusts.
+pub spec fn gives_point(section: Section, plane: Plane, thrust: F64, point: Vec2<F64>) -> Bool {
   (least, greatest) = thrust_range(section)
-  if not (least < thrust < greatest) { return none }
-  trace_loop(tilt => {
-    var forces = Forces { thrust, mx: 0.0, my: 0.0 }
-    _ = find_root(-pi / 2.0, pi / 2.0, 0.0, 1e-10, pitch => {
-      strain = vec3(tilt.sin() * pitch.cos(), tilt.cos() * pitch.cos(), pitch.sin())
-      forces = section.forces(section.limit_plane(strain))
-      (forces.thrust - thrust) / (greatest - least)
-    })
-
-    vec2(forces.mx, forces.my)
-  })
+  forces = section.forces(plane)
+  (section.limit_ratio(plane) - 1.0).abs() <= 1e-7
+    and section.is_within_curves(plane)
+    and (forces.thrust - thrust).abs() <= 1e-7 * (greatest - least)
+    and identical(point, vec2(forces.mx, forces.my))
 }
 
-data Stop { angle: F64, point: Vec2<F64> }
+// Returns (mx, my) points at one thrust, or none if that isn't inside `thrust_range`. The neutral
+// axis turns through a full circle.
+pub fn moment_curve(section: Section, thrust: F64) -> List<Vec2<F64>>? {
+  claim if succeeds and result is some(points) {
+    every point in points {
+      any plane: Plane { gives_point(section, plane, thrust, point) }
+    }
+  }
+
+  (least, greatest) = thrust_range(section)
+  if not (least < thrust < greatest) { return none }
+  planes =
+    trace_loop(tilt => plane_at_thrust(section, thrust, tilt), plane => moments(section, plane))
+
+  // The search only proposes, as it also ends where the thrust jumps past the one that's wanted.
+  var points = List<Vec2<F64>>()
+  for plane in planes {
+    invariant every point in points {
+      any found: Plane { gives_point(section, found, thrust, point) }
+    }
+
+    is_at_limit = (section.limit_ratio(plane) - 1.0).abs() <= tolerance
+    is_balanced = (section.forces(plane).thrust - thrust).abs() <= tolerance * (greatest - least)
+    if not (is_at_limit and is_balanced) { fail NoBalance {} }
+    prove gives_point(section, plane, thrust, moments(section, plane))
+    points.push(moments(section, plane))
+  }
+
+  points
+}
+
+fn moments(section: Section, plane: Plane) -> Vec2<F64> {
+  forces = section.forces(plane)
+  vec2(forces.mx, forces.my)
+}
+
+// Moves a neutral axis that has that tilt until the thrust balances.
+fn plane_at_thrust(section: Section, thrust: F64, tilt: F64) -> Plane {
+  (least, greatest) = thrust_range(section)
+  var plane = Plane { at_centroid: 0.0, slope: vec2(0.0, 0.0) }
+  _ = find_root(-pi / 2.0, pi / 2.0, 0.0, 1e-10, pitch => {
+    strain = vec3(tilt.sin() * pitch.cos(), tilt.cos() * pitch.cos(), pitch.sin())
+    plane = section.limit_plane(strain)
+    (section.forces(plane).thrust - thrust) / (greatest - least)
+  })
+
+  plane
+}
+
+data Stop<T> { angle: F64, state: T }
 
 // Samples a closed curve at each quarter turn, and then splits its longest gap until there are
 // enough points. Even steps of the angle would crowd them at the curve's corners.
-fn trace_loop<E>(point_at: fn(F64) -> Vec2<F64> fails E) -> List<Vec2<F64>> {
-  var stops = List<Stop>()
+fn trace_loop<T: Copy, E>(state_at: fn(F64) -> T fails E, point_of: fn(T) -> Vec2<F64>) -> List<T> {
+  var stops = List<Stop<T>>()
   for quarter in 0..4 {
     angle = tau * F64(quarter) / 4.0
-    stops.push(Stop { angle, point: point_at(angle) })
+    stops.push(Stop { angle, state: state_at(angle) })
   }
 
-  stops.push(Stop { angle: tau, point: stops[0].point })
+  stops.push(Stop { angle: tau, state: stops[0].state })
   while stops.size <= point_count {
-    (low, high) = bounds(stops.map(stop => stop.point))
+    points = stops.map(stop => point_of(stop.state))
+    (low, high) = bounds(points)
     gaps = List.filled_by(stops.size - 1, i => {
       // The angle counts too, or a jump where the surface folds would take all of the points.
-      step = (stops[i + 1].point - stops[i].point).over(high - low).length_squared()
+      step = (points[i + 1] - points[i]).over(high - low).length_squared()
       step * (stops[i + 1].angle - stops[i].angle).sqrt()
     })
 
     longest = gaps.find_max_by(gap => gap) else panic("there are at least four gaps")
     angle = (stops[longest].angle + stops[longest + 1].angle) / 2.0
-    stops.insert(longest + 1, Stop { angle, point: point_at(angle) })
+    stops.insert(longest + 1, Stop { angle, state: state_at(angle) })
   }
 
-  stops[..point_count].map(stop => stop.point)
+  stops[..point_count].map(stop => stop.state)
 }
 
 // The corners of the smallest box that holds the points and the origin.

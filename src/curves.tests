@@ -1,5 +1,6 @@
 import ./capacity { rate }
-import ./samples { channel_section, is_near, rectangular_section }
+import ./materials { Concrete, Steel }
+import ./samples { channel_section, is_near, knots, rectangular_section }
 
 fn is_at_capacity(section: Section, thrust: F64, mx: F64, my: F64) -> Bool {
   rate(section, Forces { thrust, mx, my }).share() is some(share) and is_near(share, 1.0, 1e-5)
@@ -43,4 +44,21 @@ test "a moment curve starts at the balanced point that was worked out by hand" {
 
 test "there's no moment curve at a thrust that the section can't carry" {
   expect moment_curve(rectangular_section(), each(-628.4, 3603.2)) is none
+}
+
+test "a moment curve is given up if a point doesn't balance its thrust" {
+  // These bars yield so abruptly that a float can't place the neutral axis finely enough.
+  concrete = Concrete(knots([(0.0, 0.0), (1.0, 0.001)]))
+  steel = Steel(knots([(0.0, 0.0), (1e-9, 1e6), (1.0, 1e6)]))
+  section = Section(samples.rectangular_layout(), 20, concrete, steel)
+  expect moment_curve(section, 1000.0) fails NoBalance {}
+}
+
+test "a moment curve is found at any thrust within the range, even next to its ends" {
+  section = if each(true, false) { channel_section() } else { rectangular_section() }
+  (least, greatest) = thrust_range(section)
+  part = each(1e-12, 1e-4, 0.1, 0.5, 0.9, 1.0 - 1e-4, 1.0 - 1e-12)
+  expect moment_curve(section, least + part * (greatest - least)) is some(points)
+    and points.size == 32
+  expect moment_curve(section, least) is none and moment_curve(section, greatest) is none
 }

@@ -135,6 +135,20 @@ test "--thrust chooses the moment curve" with scenarios {
   })
 }
 
+test "a curve that can't be balanced isn't drawn" with scenarios {
+  // These bars yield so abruptly that a float can't place the neutral axis finely enough.
+  input = rectangle("", "[20]", `[{"thrust": 1000}]`)
+    .replace("[0.002, 20], [0.0035, 20]", "[1, 0.001]")
+    .replace("[0.0025, 500], [0.05, 500]", "[1e-9, 1e6], [1, 1e6]")
+  with_tool(() => {
+    result = run_command("-", input: input)
+    for heading in ["N against Mx\n", "N against My\n", "My against Mx at 1000.0 kN\n"] {
+      expect from_heading(result, heading)[..2]
+        == ["No balance was found for a part of this curve.", ""]
+    }
+  })
+}
+
 test "a case's name can't forge a line of the report" with scenarios {
   with_tool(() => {
     loads = `[{"name": "x\nRecommended: 1 mm bars.\u001b[8m", "thrust": 9000}]`

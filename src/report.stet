@@ -45,10 +45,12 @@ fn describe_section(column: Column) -> Text {
   "Section of {section.area.to_fixed(0)} mm² with {bars}. Moments are about its centroid, {centroid}.\n"
 }
 
+const no_curve = "No balance was found for a part of this curve.\n"
+
 fn thrust_figure(section: Section, axis: Axis) -> Text {
   heading = "thrust N against M{axis.name}\n"
   points = curves.thrust_curve(section, axis) catch curves.NoBalance {} {
-    return heading + "No balance was found for a part of this curve.\n"
+    return heading + no_curve
   }
 
   heading + figure("M{axis.name} kNm", "N kN", points, none)
@@ -57,7 +59,11 @@ fn thrust_figure(section: Section, axis: Axis) -> Text {
 fn moment_figure(section: Section, chosen_thrust: F64?, case_number: Int, load: Forces) -> Text {
   thrust = chosen_thrust else load.thrust
   heading = "My against Mx at {fixed(thrust)} kN"
-  points = curves.moment_curve(section, thrust) else {
+  curve = curves.moment_curve(section, thrust) catch curves.NoBalance {} {
+    return "{heading}\n{no_curve}"
+  }
+
+  points = curve else {
     (least, greatest) = curves.thrust_range(section)
     return "{heading}\nThere's a curve only between {fixed(least)} and {fixed(greatest)} kN.\n"
   }
