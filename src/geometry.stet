@@ -12,8 +12,10 @@ pub const max_length = 100_000 * units_per_mm
 pub type Coordinate = Int where -max_length <= it <= max_length
 pub data Point { x: Coordinate, y: Coordinate }
 
-pub fn Point.in_mm(self) -> Vec2<F64> {
-  vec2(F64(@x) / F64(units_per_mm), F64(@y) / F64(units_per_mm))
+pub const origin = Point { x: 0, y: 0 }
+
+pub fn Point.mm_from(self, datum: Point) -> Vec2<F64> {
+  vec2(F64(@x - datum.x) / F64(units_per_mm), F64(@y - datum.y) / F64(units_per_mm))
 }
 
 pub fn Point.distance_squared(self, other: Point) -> Int {
@@ -122,15 +124,15 @@ pub fn Outline.new(corners: [Point]) -> Outline {
   Outline { edges }
 }
 
-// The area in mm², which is negative if the corners go clockwise, and the centroid in mm. The sums
-// are exact, so a thin outline that's far from the origin loses nothing to rounding.
-pub fn Outline.area_and_centroid(self) -> (F64, Vec2<F64>) {
+// The area in mm², which is negative if the corners go clockwise, and the centroid in mm from
+// `datum`. The sums are exact, so a thin outline loses nothing to rounding.
+pub fn Outline.area_and_centroid(self, datum: Point) -> (F64, Vec2<F64>) {
   var twice_area = i128(0), x = i128(0), y = i128(0)
   for edge in @edges {
-    twice_triangle = i128(edge.side(Point { x: 0, y: 0 }))
+    twice_triangle = i128(edge.side(datum))
     twice_area += twice_triangle
-    x += twice_triangle * (edge.from.x + edge.to.x)
-    y += twice_triangle * (edge.from.y + edge.to.y)
+    x += twice_triangle * (edge.from.x + edge.to.x - 2 * datum.x)
+    y += twice_triangle * (edge.from.y + edge.to.y - 2 * datum.y)
   }
 
   area = F64(twice_area) / F64(2 * units_per_mm * units_per_mm)

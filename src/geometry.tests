@@ -104,6 +104,6 @@ test "a small outline holds as many grid points as Pick's theorem gives for its 
       }
     }
 
-    expect outline.area_and_centroid().0.abs() == F64(inside) + F64(on_edges) / 2.0 - 1.0
+    expect outline.area_and_centroid(origin).0.abs() == F64(inside) + F64(on_edges) / 2.0 - 1.0
   }
 }

@@ -149,6 +149,26 @@ test "a curve that can't be balanced isn't drawn" with scenarios {
   })
 }
 
+test "moving the drawing changes nothing that's printed but the centroid" with scenarios {
+  // This concrete can give way on either side, and rounding used to pick the side.
+  input = rectangle("", "[25]", `[{"thrust": 2400, "mx": 10}]`)
+    .replace("[0.002, 20], [0.0035, 20]", "[0.002, 60], [0.0021, 0], [0.01, 0]")
+    .replace("[0.0025, 500], [0.05, 500]", "[0.002, 400], [0.02, 600], [0.05, 450]")
+  moved = input
+    .replace(
+      "[0, 0], [300, 0], [300, 500], [0, 500]",
+      "[99000, -70000], [99300, -70000], [99300, -69500], [99000, -69500]",
+    )
+    .replace(
+      "[50, 50], [250, 50], [250, 450], [50, 450]",
+      "[99050, -69950], [99250, -69950], [99250, -69550], [99050, -69550]",
+    )
+  with_tool(() => {
+    expect run_command("-", input: moved).stdout
+      == run_command("-", input: input).stdout.replace("(150.0, 250.0)", "(99150.0, -69750.0)")
+  })
+}
+
 test "a case's name can't forge a line of the report" with scenarios {
   with_tool(() => {
     loads = `[{"name": "x\nRecommended: 1 mm bars.\u001b[8m", "thrust": 9000}]`

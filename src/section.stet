@@ -1,6 +1,7 @@
 // The forces that a cross-section carries under a given strain. Compression is positive.
 import math { pi }
 import vectors { Vec2, Vec3, vec2, vec3 }
+import ./geometry { origin }
 import ./layout { Diameter, Layout }
 import ./materials { Concrete, Curve, Steel }
 
@@ -42,15 +43,23 @@ pub fn Section.new(
   concrete: Concrete,
   steel: Steel,
 ) -> Section {
-  (signed_area, centroid) = layout.outline.area_and_centroid()
-  var corners = layout.outline.edges.map(edge => edge.from.in_mm() - centroid)
-  if signed_area < 0.0 { corners.reverse() }
+  // Everything is measured and listed from the leftmost corner, so that even the rounding is the
+  // same however the outline was drawn. Where there are several limits, rounding can pick one.
+  drawn = layout.outline.edges.map(edge => edge.from)
+  first = drawn.find_min_by(corner => (corner.x, corner.y)) else panic("an outline has corners")
+  datum = drawn[first]
+  (signed_area, centroid) = layout.outline.area_and_centroid(datum)
+  step = if signed_area < 0.0 { -1 } else { 1 }
+  corners = List.filled_by(drawn.size, i => {
+    drawn[(first + step * i).floor_mod(drawn.size)].mm_from(datum) - centroid
+  })
+
   var size = vec2(0.0, 0.0)
   for corner in corners { size = size.max(corner.abs()) }
-  bars = layout.bars.map(bar => bar.in_mm() - centroid)
+  bars = layout.bars.map(bar => bar.mm_from(datum) - centroid)
   Section {
     area: signed_area.abs(),
-    centroid,
+    centroid: datum.mm_from(origin) + centroid,
     bar_area: area_of_bar(diameter),
     size,
     corners,

@@ -25,6 +25,35 @@ test "a long sliver has an area and a centroid" {
   expect section.area == 5e-7 and is_near(section.centroid.x, 33_333.333)
 }
 
+test "a drawing that's moved, reversed or begun at another corner gives the very same section" (
+  x: i16,
+  y: i16,
+  first: u8,
+  is_reversed: Bool,
+) {
+  corners = points(fiber_model.channel_corners + [(-7, 33)])
+  bars = points(fiber_model.channel().bars)
+  start = Int(first) % corners.size
+  var redrawn = corners[start..] + corners[..start]
+  if is_reversed { redrawn.reverse() }
+
+  drawn = section_moved_by(corners, bars, 0, 0)
+  moved = section_moved_by(redrawn, bars, 3001 * Int(x), 3001 * Int(y))
+  expect Section { ..moved, centroid: drawn.centroid } == drawn
+  expect is_near(moved.centroid.x - drawn.centroid.x, 3.001 * F64(x))
+  expect is_near(moved.centroid.y - drawn.centroid.y, 3.001 * F64(y))
+}
+
+fn section_moved_by(corners: [Point], bars: [Point], x: Int, y: Int) -> Section {
+  layout = Layout {
+    outline: Outline(corners.map(corner => Point { x: corner.x + x, y: corner.y + y })),
+    bars: bars.map(bar => Point { x: bar.x + x, y: bar.y + y }),
+    cover: 0,
+  }
+
+  Section(layout, 20, bilinear_concrete(), plastic_steel())
+}
+
 test "even strain loads the bars and the concrete that they don't displace" {
   steel_area = 400.0 * pi
   forces = rectangular_section().forces(plane(0.001, 0.0, 0.0))
