@@ -25,6 +25,7 @@ test "a mistake is refused, with its place in the file" {
   expect refusal(`"mx": 520`, `"Mx": 520`)
     == `"loads[1]": line 14: Mx isn't allowed here. Did you mean mx?`
   expect refusal("4200", "42 00") == "must be JSON, but has a syntax error at line 13, column 38"
+  expect refusal(`"mx": 520`, `"mx": 520, "mx": 0`) == `"loads[1].mx": appears twice`
   expect refusal(`"cover": 40,`, "") == `"cover": is needed`
   expect refusal("[400, 0]", "[400, 0, 0]") == `"outline[1][2]": has the wrong number of items`
 }
@@ -36,7 +37,8 @@ test "a number that's out of range is refused" {
     == `"bar_sizes[0]": must have at most 3 digits after the point`
   expect refusal("[400, 0]", "[1e9, 0]") == `"outline[1][0]": must be within 100,000 mm of 0`
   expect refusal("[0.0035, 20]", "[3.5, 20]") == `"concrete[5][0]": a strain must be from 0 to 1`
-  expect refusal("4200", `"NaN"`) == `"loads[0].thrust": must be within 1e12 of 0`
+  expect refusal("4200", each(`"NaN"`, "1.1e12", "-1.1e12"))
+    == `"loads[0].thrust": must be within 1e12 of 0`
 }
 
 test "a concrete curve with tension in it is refused" {

@@ -33,6 +33,11 @@ test "a size that's strong enough but lacks cover isn't recommended" {
   expect design(tie([50], [1])).nearest_miss() is none
 }
 
+test "the nearest miss is judged by each size's worst case" {
+  // The first case is unloaded at every size, so it can't tell them apart.
+  expect design(tie([16, 25, 20], [0, 3000, 100])).nearest_miss() == 25
+}
+
 test "a case with no balance fails its size, and governs" {
   ratings: List<Rating> = [:unloaded, :unbalanced, :unloaded]
   expect governing_case(ratings) == 1

@@ -48,6 +48,28 @@ test "cases are listed in their order, with shares that were worked out by hand"
   })
 }
 
+test "each size has its own row, and the lightest that passes is the one shown" with scenarios {
+  // The second case is half of the balanced point about the weak axis. There the neutral axis is
+  // 145.83 mm deep. The concrete gives 625 kN at 31.25 mm and 416.667 kN at 90.278 mm, and the bars
+  // 276.460 kN and -314.159 kN.
+  loads = `[{"thrust": -500}, {"thrust": 501.984, "my": 79.0825}]`
+  with_tool(() => {
+    result = run_command("-", input: rectangle("", "[25, 16, 41, 20]", loads))
+    expect result.exit_code == 0
+    expect from_heading(result, "Load cases with 20 mm bars\n")[1..=9] == [
+      "1 -500.0 0.0 0.0 79.6% passes outside",
+      "2 502.0 0.0 79.1 50.0% passes -90.0° 145.8",
+      "",
+      "Bar sizes",
+      "Size Steel mm² Steel Worst case Share Result",
+      "25 mm 1963 1.31% 1 50.9% passes",
+      "16 mm 804 0.54% 1 124.3% FAILS",
+      "41 mm 5281 3.52% refused",
+      "20 mm 1257 0.84% 1 79.6% passes",
+    ]
+  })
+}
+
 test "the axis's angle is counterclockwise from x, with the squeezed side on its left"
     with scenarios {
   // In a square with a bar in each corner, these loads put the axis along a face or a diagonal.

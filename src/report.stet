@@ -106,8 +106,7 @@ fn case_table(column: Column, section: Section, ratings: [Rating]) -> Text {
   heading: List<Text> = [
     "#", "Case", "Thrust kN", "Mx kNm", "My kNm", "Share", "Result", "Axis angle", "Depth mm",
   ]
-  rows = List.filled_by(ratings.size, i => case_row(i + 1, column.cases[i], ratings[i], section))
-  unicode.format_table([heading] + rows, [
+  unicode.format_table([heading] + case_rows(column.cases, ratings, section), [
     :right,
     :left,
     :right,
@@ -118,6 +117,21 @@ fn case_table(column: Column, section: Section, ratings: [Rating]) -> Text {
     :right,
     :right,
   ])
+}
+
+fn case_rows(cases: [LoadCase], ratings: [Rating], section: Section) -> List<List<Text>> {
+  require ratings.size == cases.size
+
+  // Each case has one row, in the order given, with its own number, name and result.
+  claim result.size == cases.size
+  claim every i, row in result {
+    row.size >= 7
+      and row[0] == "{i + 1}"
+      and row[1] == cases[i].name
+      and row[6] == if ratings[i].passes() { "passes" } else { "FAILS" }
+  }
+
+  List.filled_by(cases.size, i => case_row(i + 1, cases[i], ratings[i], section))
 }
 
 fn case_row(number: Int, case: LoadCase, rating: Rating, section: Section) -> List<Text> {

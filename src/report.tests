@@ -1,0 +1,43 @@
+import ./column
+import ./samples { example }
+
+fn squeezed_lines(text: Str) -> List<Text> {
+  text.lines().map(line => line.words().list().join(" "))
+}
+
+// The points in the table under a heading's plot, as they're printed.
+fn printed_points(report: Str, heading: Str) -> List<(Text, Text)> {
+  (_, some(rest)) = report.cut_text(heading) else panic("the report has that heading")
+  rows = rest.lines()[26..34].map(line => line.words().list())
+  List.filled_by(32, i => (copy rows[i % 8][i / 8 * 2], copy rows[i % 8][i / 8 * 2 + 1]))
+}
+
+fn rounded(points: [Vec2<F64>]) -> List<(Text, Text)> {
+  points.map(point => (fixed(point.x), fixed(point.y)))
+}
+
+test "each table has its own curve's points, for the size that's shown" {
+  given = column.parse(example)
+  designed = design.design(given)
+  report = write(given, designed, designed.trials[3], 900.0)
+  section = given.section(32)
+  at_thrust = curves.moment_curve(section, 900.0) else panic("that thrust is in range")
+  expect printed_points(report, "N against Mx\n") == rounded(curves.thrust_curve(section, :x))
+  expect printed_points(report, "N against My\n") == rounded(curves.thrust_curve(section, :y))
+  expect printed_points(report, "at 900.0 kN\n") == rounded(at_thrust)
+}
+
+test "a load is marked with its Mx across and its My up" {
+  // This load is beyond the curve both ways, so it's the plot's bottom right corner.
+  load = Forces { thrust: 1000.0, mx: 900.0, my: -700.0 }
+  lines = squeezed_lines(moment_figure(samples.rectangular_section(), none, 1, load))
+  expect lines[23] == "-700.0 | X" and lines[24].ends_with(" Mx kNm 900.0")
+}
+
+test "a case with no balance is printed as failing, and so is its size" {
+  given = column.parse(example)
+  trial = Trial { diameter: 25, outcome: :rated([:unloaded, :unbalanced, :unloaded, :unloaded]) }
+  lines = squeezed_lines(write(given, Design { trials: [trial], recommended: none }, trial, none))
+  expect lines.has("2 wind north 2400.0 520.0 80.0 no balance FAILS")
+  expect lines.has("25 mm 3927 1.64% 2 no balance FAILS")
+}
