@@ -158,6 +158,32 @@ test "where the limit surface folds, the lower limit counts" {
   expect not rate(section, load.divided_by(2940.0 / 1164.5)).passes()
 }
 
+test "searches that fail are tried again, as they can hide a lower limit" {
+  // The first eight searches find only a limit at which this load's share is 106%.
+  concrete = Concrete(knots([(0.0, 0.0), (0.002, 60.0), (0.0021, 0.0), (0.01, 0.0)]))
+  section = Section(samples.rectangular_layout(), 25, concrete, plastic_steel())
+  expect is_near(share(section, 1420.0, 52.0, -8.0), 1.224, 1e-3)
+}
+
+test "a load that's next to the peak of a falling curve passes" {
+  // A long step towards the balance leaps over that peak.
+  model = fiber_model.channel()
+  section = section_of(fiber_model.channel_corners, model.bars, Concrete(knots(model.concrete)))
+  expect rate(section, Forces { thrust: 2990.0, mx: -152.0, my: 119.0 }).passes()
+}
+
+// The claims on `rate` would still hold if it answered "no balance" to every load.
+test "a load passes anywhere short of its limit, and fails beyond it" (n: Step, a: Step, b: Step) {
+  load = Forces { thrust: F64(n) * 30.0, mx: F64(a) * 3.0, my: F64(b) * 3.0 }
+  if load.is_zero() { return }
+  for section in [rectangular_section(), channel_section()] {
+    at_limit = load.divided_by(share(section, load.thrust, load.mx, load.my))
+    for part in [0.01, 0.6, 0.999, 1.001] {
+      expect rate(section, at_limit.divided_by(1.0 / part)).passes() == (part < 1.0)
+    }
+  }
+}
+
 test "awkward sections and curves still balance" (thrust: Step, mx: Step, my: Step) {
   stress_block = knots([(0.0, 0.0), (0.00045, 0.0), (0.000451, 25.0), (0.003, 25.0)])
   brittle = knots([(0.0, 0.0), (0.002, 60.0), (0.0025, 6.0), (0.01, 6.0)])
