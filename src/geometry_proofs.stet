@@ -61,7 +61,7 @@ proof fn nearest_point_decides(edge: Edge, center: Point, diameter: Int) {
     == any part: Int, whole: Int { edge.is_in_circle_at(part, whole, center, diameter) }
 
   a = approach(edge, center, diameter)
-  nearest_point_is_on_the_edge(a)
+  nearest_point_is_on_the_edge(a)                                           // one of these three:
   distance_is_quadratic(edge, center, diameter, 0, 1)                       // the start
   distance_is_quadratic(edge, center, diameter, 1, 1)                       // the end
   distance_is_quadratic(edge, center, diameter, a.along, a.length_squared)  // the foot

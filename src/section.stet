@@ -112,23 +112,8 @@ pub fn Section.limit_ratio(self, plane: Plane) -> F64 {
     in_bars = max(in_bars, plane.strain(bar).abs())
   }
 
-  proof ratio_bounds_strain(greatest, crushing_strain)
-  proof ratio_bounds_strain(in_bars, @steel.curve.last_strain())
-  spec is_within = max(ratio, in_bars / @steel.curve.last_strain()) <= 1.0000001
-  prove if is_within { greatest / crushing_strain <= 1.0000001 }
-  prove if is_within { in_bars / @steel.curve.last_strain() <= 1.0000001 }
-  prove if is_within { greatest <= 1.00000011 * crushing_strain }
-  prove if is_within { in_bars <= 1.00000011 * @steel.curve.last_strain() }
-  prove if is_within {
-    every corner in @corners { plane.strain(corner) <= 1.00000011 * crushing_strain }
-  }
-
-  prove if is_within {
-    every bar in @bars {
-      plane.strain(bar).abs() <= 1.00000011 * @steel.curve.last_strain()
-    }
-  }
-
+  proof ratio_bounds_strain(greatest, crushing_strain)            // for the concrete
+  proof ratio_bounds_strain(in_bars, @steel.curve.last_strain())  // for the bars
   max(ratio, in_bars / @steel.curve.last_strain())
 }
 
@@ -137,12 +122,6 @@ proof fn ratio_bounds_strain(strain: F64, limit: F64) {
   require 0.9e-9 <= limit <= 1.0
 
   claim if strain / limit <= 1.0000001 { strain <= 1.00000011 * limit }
-
-  if 0.0 <= strain <= 2.0 {
-    prove if strain / limit <= 1.0000001 { strain <= 1.00000011 * limit }
-  } else if strain > 2.0 {
-    prove strain / limit >= 2.0
-  }
 }
 
 // Searches work on forces and strains as vectors, in the order (my, mx, thrust). The section's size

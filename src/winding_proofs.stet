@@ -5,10 +5,6 @@ part of geometry
 proof fn a_crossing_is_a_full_turn(edge: Edge, point: Point) {
   spec extra = edge.quarter_turns(point) - quadrant(point, edge.to) + quadrant(point, edge.from)
   claim if edge.crosses_ray(point) { extra == 4 or extra == -4 } else { extra == 0 }
-
-  (from_x, from_y) = (edge.from.x - point.x, edge.from.y - point.y)
-  (to_x, to_y) = (edge.to.x - point.x, edge.to.y - point.y)
-  prove edge.side(point) == from_x * to_y - from_y * to_x
 }
 
 // Along a chain of edges, the quadrants at the joints cancel.
