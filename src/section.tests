@@ -106,6 +106,27 @@ test "whatever its curve, concrete pushes only from the squeezed side of the axi
   }
 }
 
+// What's left of the forces without the steel's, in N and mm, as the thrust times (x, y, 1).
+fn concrete_alone(section: Section, tilted: Plane) -> Vec3<F64> {
+  forces = section.forces(tilted)
+  var rest = vec3(forces.my * 1e6, forces.mx * 1e6, forces.thrust * 1e3)
+  for bar in section.bars {
+    rest -= Vec3.of(bar, 1.0).scale(section.bar_area * section.steel.stress(tilted.strain(bar)))
+  }
+
+  rest
+}
+
+test "a stress block that just reaches a corner bar's center doesn't pull" {
+  layout = Layout { outline: samples.rectangle(300, 300), bars: points([(282, 282)]), cover: 2 }
+  expect layout.misfits(32).is_empty()
+  block = Concrete(samples.knots([(0.0, 0.0), (0.0006, 0.0), (0.000601, 40.0), (0.003, 40.0)]))
+  section = Section(layout, 32, block, plastic_steel())
+
+  // The strain is 0.00277 at the corner, and 0.00061 at the bar.
+  expect concrete_alone(section, plane(-0.01523, 6e-5, 6e-5)).z > 0.0
+}
+
 test "clipping agrees with a sum over fibers" (a: Step, b: Step, c: Step) {
   tilted = plane(F64(a) * 2e-5, F64(b) * 5e-8, F64(c) * 5e-8)
   forces = channel_section().forces(tilted)
