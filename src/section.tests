@@ -127,6 +127,36 @@ test "a stress block that just reaches a corner bar's center doesn't pull" {
   expect concrete_alone(section, plane(-0.01523, 6e-5, 6e-5)).z > 0.0
 }
 
+type Radius = Int where 3 <= it <= 75
+
+test "whatever the bars displace, the concrete that's left pushes from the squeezed side" (
+  stresses: [Megapascals; 4],
+  radius: Radius,
+  b: Step,
+  c: Step,
+) {
+  middle = List.filled_by(4, i => (1e-3 + F64(i) * 1e-5, F64(stresses[i])))
+  curve = [(0.0, 0.0), (0.000999, 0.0)] + middle + [(0.0035, 1.0)]
+
+  // A bar touches both faces at each corner.
+  (near, far) = (radius, 300 - radius)
+  bars = points([(near, near), (far, near), (far, far), (near, far)])
+  layout = Layout { outline: samples.rectangle(300, 300), bars, cover: 0 }
+  expect layout.misfits(Diameter(2 * radius)).is_empty()
+  section = Section(layout, Diameter(2 * radius), Concrete(samples.knots(curve)), plastic_steel())
+
+  bent = plane(0.0, F64(b) * 1e-6, F64(c) * 1e-6)
+  for step in 1..=70 {
+    greatest = F64(step) * 5e-5
+    tilted = Plane { ..bent, at_centroid: greatest - section.strain_range(bent).1 }
+    push = concrete_alone(section, tilted)
+    expect push.z >= -1e-3
+    if push.z > 1.0 {
+      expect 0.0 < tilted.strain(push.xy().scale(1.0 / push.z)) <= greatest + 1e-9
+    }
+  }
+}
+
 test "clipping agrees with a sum over fibers" (a: Step, b: Step, c: Step) {
   tilted = plane(F64(a) * 2e-5, F64(b) * 5e-8, F64(c) * 5e-8)
   forces = channel_section().forces(tilted)
