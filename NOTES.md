@@ -20,7 +20,7 @@ SPEC.md is a brief. These choices change the answers, so the owner should confir
 
 ## Other rules
 - Bars may touch, and may have exactly the required cover. A refused bar is listed once, with its first fault: outside, then cover, then overlap.
-- A bar's area is that of its circle. It acts at its center, and the concrete that it displaces is deducted there.
+- A bar's area is that of its circle. Its steel acts at its center, and the concrete that it displaces is deducted over the whole circle.
 - Steel's last strain is its limit in compression as well as in tension. For a wholly squeezed section, the concrete's limit runs from the crushing strain to the squash strain as with Eurocode 2's pivot C.
 - Positions are rounded to 0.001 mm. A cover or a diameter with more places is refused.
 - Lengths go up to 100 m, strains to 1, stresses to 1,000,000 MPa and loads to 1e12. A curve's strains must rise by at least 1e-9, so write a stress block's step as a steep ramp.

@@ -44,9 +44,17 @@ pub fn Model.forces(self, a: F64, b: F64, c: F64) -> (F64, F64, F64) {
   for bar in @bars {
     (x, y) = (F64(bar.0) - center_x, F64(bar.1) - center_y)
     strain = a + b * x + c * y
-    stress = look_up(@steel, strain) - look_up(@steel, -strain) - look_up(@concrete, strain)
-    force = 0.785398163397 * @diameter * @diameter * stress
+    area = 0.785398163397 * @diameter * @diameter
+    force = area * (look_up(@steel, strain) - look_up(@steel, -strain))
     (thrust, mx, my) = (thrust + force, mx + force * y, my + force * x)
+
+    // The displaced concrete is taken out at points that fill the bar like a sunflower's seeds.
+    for seed in 0..100 {
+      (radius, angle) = (@diameter / 2.0 * ((F64(seed) + 0.5) / 100.0).sqrt(), 2.39996 * F64(seed))
+      (at_x, at_y) = (x + radius * angle.cos(), y + radius * angle.sin())
+      lost = area / 100.0 * look_up(@concrete, a + b * at_x + c * at_y)
+      (thrust, mx, my) = (thrust - lost, mx - lost * at_y, my - lost * at_x)
+    }
   }
 
   (thrust / 1e3, mx / 1e6, my / 1e6)

@@ -1,6 +1,7 @@
 // The forces that a cross-section carries under a given strain. Compression is positive.
 import math { pi }
 import vectors { Vec2, Vec3, vec2, vec3 }
+import ./displaced { mean_over_circle }
 import ./geometry { origin }
 import ./layout { Diameter, Layout }
 import ./materials { Concrete, Curve, Steel }
@@ -31,6 +32,7 @@ pub type Section {
   pub readonly size: Vec2<F64>,  // how far the outline reaches from the centroid, in x and in y
   corners: List<Vec2<F64>>,
   bars: List<Vec2<F64>>,
+  bar_radius: F64,
   concrete: Concrete,
   steel: Steel,
 }
@@ -64,6 +66,7 @@ pub fn Section.new(
     size,
     corners,
     bars,
+    bar_radius: F64(diameter) / 2.0,
     concrete,
     steel,
   }
@@ -142,11 +145,7 @@ pub fn Section.limit_plane(self, strain: Vec3<F64>) -> Plane {
 pub fn Section.forces(self, plane: Plane) -> Forces {
   var total = @concrete_resultant(plane)
   for bar in @bars {
-    strain = plane.strain(bar)
-
-    // The outline includes the concrete that the bar displaces, so that's taken out again.
-    force = @bar_area * (@steel.stress(strain) - @concrete.stress(strain))
-    total += vec3(bar.x, bar.y, 1.0).scale(force)
+    total += vec3(bar.x, bar.y, 1.0).scale(@bar_area * @steel.stress(plane.strain(bar)))
   }
 
   Forces { thrust: total.z / 1e3, mx: total.y / 1e6, my: total.x / 1e6 }
@@ -178,6 +177,14 @@ fn Section.concrete_resultant(self, plane: Plane) -> Vec3<F64> {
     }
 
     from = to
+  }
+
+  // The outline includes the concrete that the bars displace, so each circle is taken out again.
+  spread = @bar_radius * plane.slope.length()
+  for bar in @bars {
+    (stress, moment) = mean_over_circle(@concrete, plane.strain(bar), spread)
+    mean = vec3(along.dot(bar) * stress, across.dot(bar) * stress + @bar_radius * moment, stress)
+    total -= mean.scale(@bar_area)
   }
 
   Vec3.of(along.scale(total.x) + across.scale(total.y), total.z)
