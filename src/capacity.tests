@@ -158,6 +158,25 @@ test "where the limit surface folds, the lower limit counts" {
   expect not rate(section, load.divided_by(2940.0 / 1164.5)).passes()
 }
 
+// An L whose bars harden after they yield. A pull that's a little off their center bends it sharply
+// while only some of them have hardened, and then less as the others catch up.
+fn hardening_ell(concrete: Concrete) -> Section {
+  outline = Outline(points([(0, 0), (450, 0), (450, 200), (200, 200), (200, 750), (0, 750)]))
+  bars = points([(50, 50), (400, 50), (400, 150), (150, 150), (150, 700), (50, 700)])
+  steel = materials.Steel(knots([(0.0, 0.0), (0.0025, 500.0), (0.01, 500.0), (0.08, 620.0)]))
+  Section(Layout { outline, bars, cover: 20 }, 25, concrete, steel)
+}
+
+fn weak_concrete() -> Concrete { Concrete(knots([(0.0, 0.0), (0.002, 17.0), (0.0035, 17.0)])) }
+
+test "a pull that crushes the concrete on its way up doesn't pass" {
+  section = hardening_ell(weak_concrete())
+  load = Forces { thrust: -1635.0, mx: 22.6, my: -61.9 }
+  expect not rate(section, load.divided_by(1.11)).passes()
+  expect not rate(section, load).passes()
+  expect rate(section, load.divided_by(1.11)) is :overloaded(_)
+}
+
 test "searches that fail are tried again, as they can hide a lower limit" {
   // The first eight searches find only a limit at which this load's share is 106%.
   concrete = Concrete(knots([(0.0, 0.0), (0.002, 60.0), (0.0021, 0.0), (0.01, 0.0)]))
