@@ -177,6 +177,18 @@ test "a pull that crushes the concrete on its way up doesn't pass" {
   expect rate(section, load.divided_by(1.11)) is :overloaded(_)
 }
 
+test "a growing load is within the limits all the way up to its capacity" (a: Step, b: Step) {
+  load = Forces { thrust: -1500.0, mx: F64(a) * 0.6, my: F64(b) * 0.4 - 55.0 }
+  for concrete in [weak_concrete(), Concrete(knots([(0.0, 0.0), (0.001, 20.0)]))] {
+    section = hardening_ell(concrete)
+    capacity = load.divided_by(share(section, load.thrust, load.mx, load.my))
+    for percent in 75..100 {
+      part = capacity.divided_by(100.0 / F64(percent))
+      expect settle(section, part, plane => carries(section, part, plane, capacity)) is not none
+    }
+  }
+}
+
 test "searches that fail are tried again, as they can hide a lower limit" {
   // The first eight searches find only a limit at which this load's share is 106%.
   concrete = Concrete(knots([(0.0, 0.0), (0.002, 60.0), (0.0021, 0.0), (0.01, 0.0)]))
