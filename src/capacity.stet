@@ -2,6 +2,7 @@
 import math { pi }
 import vectors { Vec3 }
 import ./equilibrium { settle }
+import ./loading { earlier_limit }
 import ./roots { find_root }
 import ./section { Forces, Plane, Section }
 
@@ -102,20 +103,40 @@ const max_attempts = 64
 pub fn find_limit(section: Section, load: Forces) -> Limit? {
   claim if result is some(limit) { is_limit(section, load, limit) }
 
-  wanted = section.to_vector(load)
-  ahead = try direction(wanted)
+  ahead = try direction(section.to_vector(load))
+  var lowest = try lowest_searched(section, load, ahead)
+
+  // The searches can all miss a limit that the growing load meets sooner, or even several.
+  loop {
+    plane = earlier_limit(section, lowest.plane) else return lowest
+    earlier = to_limit(section, load, ahead, plane) else return lowest
+    if not (earlier.share > lowest.share * (1.0 + tolerance)) { return lowest }
+    lowest = earlier
+  }
+}
+
+fn lowest_searched(section: Section, load: Forces, ahead: Vec3<F64>) -> Limit? {
+  claim if result is some(limit) { is_limit(section, load, limit) }
+
   var lowest: Limit? = none, found = 0
   for attempt in 0..max_attempts {
-    plane = search(section, ahead, attempt)
-    forces = section.forces(plane)
-    limit = Limit { plane, forces, share: wanted.dot(ahead) / section.to_vector(forces).dot(ahead) }
-    if not is_limit(section, load, limit) { continue }
+    limit = to_limit(section, load, ahead, search(section, ahead, attempt)) else continue
     if lowest is none or (lowest is some(other) and limit.share > other.share) { lowest = limit }
     found += 1
     if found == limits_compared { break }
   }
 
   lowest
+}
+
+// Checks a plane that's proposed as the limit of a load, whose direction is `ahead`.
+fn to_limit(section: Section, load: Forces, ahead: Vec3<F64>, plane: Plane) -> Limit? {
+  claim if result is some(limit) { is_limit(section, load, limit) }
+
+  forces = section.forces(plane)
+  share = section.to_vector(load).dot(ahead) / section.to_vector(forces).dot(ahead)
+  limit = Limit { plane, forces, share }
+  if is_limit(section, load, limit) { limit } else { none }
 }
 
 // Multiples of this angle spread evenly round a circle.

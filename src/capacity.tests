@@ -177,6 +177,12 @@ test "a pull that crushes the concrete on its way up doesn't pass" {
   expect rate(section, load.divided_by(1.11)) is :overloaded(_)
 }
 
+test "of five limits on a load's way up, the first counts" {
+  // The concrete crushes at 1.007 times this load, and again at 1.021 and 1.097 times.
+  section = hardening_ell(Concrete(knots([(0.0, 0.0), (0.001, 20.0)])))
+  expect is_near(1.0 / share(section, -1500.0, -22.8, -56.2), 1.007, 1e-3)
+}
+
 test "a growing load is within the limits all the way up to its capacity" (a: Step, b: Step) {
   load = Forces { thrust: -1500.0, mx: F64(a) * 0.6, my: F64(b) * 0.4 - 55.0 }
   for concrete in [weak_concrete(), Concrete(knots([(0.0, 0.0), (0.001, 20.0)]))] {

@@ -9,7 +9,7 @@ pub fn settle(section: Section, load: Forces, is_done: fn(Plane) -> Bool) -> Pla
 
   // Long steps are quicker, but can leap over the peak of a curve that falls.
   for longest_step in [0.1, 0.01, 0.001] {
-    if descend(section, load, longest_step, is_done) is some(plane) { return plane }
+    if descend(section, load, Vec3.zero(), longest_step, is_done) is some(plane) { return plane }
   }
 
   none
@@ -20,15 +20,16 @@ const max_steps = 5000
 // The unbalanced force is the gradient of the potential energy, so this goes downhill by the BFGS
 // method. That needs no stiffness, which vanishes once the bars yield and the concrete cracks.
 // `longest_step` is a limit ratio.
-fn descend(
+pub fn descend(
   section: Section,
   load: Forces,
+  start: Vec3<F64>,
   longest_step: F64,
   is_done: fn(Plane) -> Bool,
 ) -> Plane? {
   claim if result is some(plane) { is_done(plane) }
 
-  var strain = vec3(0.0, 0.0, 0.0), flexibility = Flexibility.identity()
+  var strain = start, flexibility = Flexibility.identity()
   var excess = excess_force(section, load, strain)
   for step in 0..max_steps {
     plane = section.to_plane(strain)

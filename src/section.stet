@@ -137,6 +137,10 @@ pub fn Section.to_plane(self, strain: Vec3<F64>) -> Plane {
   Plane { at_centroid: strain.z, slope: strain.xy().over(@size) }
 }
 
+pub fn Section.to_strain(self, plane: Plane) -> Vec3<F64> {
+  Vec3.of(plane.slope.times(@size), plane.at_centroid)
+}
+
 // Scales a strain vector, which mustn't be zero, until the section reaches its limit.
 pub fn Section.limit_plane(self, strain: Vec3<F64>) -> Plane {
   @to_plane(strain.scale(1.0 / @limit_ratio(@to_plane(strain))))
