@@ -37,6 +37,31 @@ test "each point of a moment curve uses all of the capacity" {
   }
 }
 
+// Its concrete keeps `last_stress` of its 20 MPa at the end of the curve.
+fn weakening_section(last_stress: F64) -> Section {
+  concrete =
+    Concrete(knots([(0.0, 0.0), (0.002, 20.0), (0.004, last_stress), (0.006, last_stress)]))
+  Section(samples.rectangular_layout(), 20, concrete, samples.plastic_steel())
+}
+
+fn shares(section: Section, thrust: F64, points: [Vec2<F64>]) -> List<F64> {
+  points.map(point => {
+    rate(section, Forces { thrust, mx: point.x, my: point.y }).share() else panic("it balances")
+  })
+}
+
+test "a moment curve for concrete that weakens doesn't go round overloads" {
+  section = weakening_section(12.0)
+  points = moment_curve(section, 2600.0) else panic("that thrust is in range")
+  expect shares(section, 2600.0, points).filter(share => share > 1.000001) == []
+}
+
+test "there's no moment curve at a thrust that's an overload with any moment" {
+  section = weakening_section(4.0)
+  expect not rate(section, Forces { thrust: 2500.0, mx: 0.0, my: 0.0 }).passes()
+  expect moment_curve(section, 2500.0) fails NoBalance {}
+}
+
 test "a moment curve starts at the balanced point that was worked out by hand" {
   points = moment_curve(rectangular_section(), 1112.434) else panic("that thrust is in range")
   expect is_near(points[0].x, 293.3067, 1e-3) and is_near(points[0].y, 0.0)
