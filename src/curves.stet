@@ -48,6 +48,12 @@ pub spec fn gives_point(section: Section, plane: Plane, thrust: F64, point: Vec2
     and identical(point, vec2(forces.mx, forces.my))
 }
 
+// Whether a load case at the point would have a share of at most 100%, to one part in a million.
+pub spec fn is_within_capacity(section: Section, thrust: F64, point: Vec2<F64>) -> Bool {
+  find_limit(section, Forces { thrust, mx: point.x, my: point.y }) is some(limit)
+    and limit.share <= 1.000001
+}
+
 // Returns (mx, my) points at one thrust, or none if that isn't inside `thrust_range`. The neutral
 // axis turns through a full circle.
 pub fn moment_curve(section: Section, thrust: F64) -> List<Vec2<F64>>? {
@@ -55,6 +61,11 @@ pub fn moment_curve(section: Section, thrust: F64) -> List<Vec2<F64>>? {
     every point in points {
       any plane: Plane { gives_point(section, plane, thrust, point) }
     }
+  }
+
+  // The curve never shows a capacity that a load case would be refused.
+  claim if succeeds and result is some(points) {
+    every point in points { is_within_capacity(section, thrust, point) }
   }
 
   (least, greatest) = thrust_range(section)
