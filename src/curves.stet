@@ -1,7 +1,7 @@
 // Capacity curves, which are closed slices through the section's limit surface.
 import math { pi, tau }
 import vectors { Vec2, vec2, vec3 }
-import ./capacity { find_limit, tolerance }
+import ./capacity { Limit, find_limit, tolerance }
 import ./roots { find_root }
 import ./section { Forces, Plane, Section }
 
@@ -73,21 +73,60 @@ pub fn moment_curve(section: Section, thrust: F64) -> List<Vec2<F64>>? {
   planes =
     trace_loop(tilt => plane_at_thrust(section, thrust, tilt), plane => moments(section, plane))
 
-  // The search only proposes, as it also ends where the thrust jumps past the one that's wanted.
-  var points = List<Vec2<F64>>()
+  // Where a material weakens, these planes may be on an outer layer of the limit surface. They're
+  // drawn in towards their middle, so that has to be within the capacity.
+  var middle = vec2(0.0, 0.0)
   for plane in planes {
+    middle += moments(section, plane).scale(1.0 / F64(point_count))
+  }
+
+  if is_overload(limit_at(section, thrust, middle)) { fail NoBalance {} }
+
+  var points = List<Vec2<F64>>()
+  for traced in planes {
+    invariant every point in points { is_within_capacity(section, thrust, point) }
     invariant every point in points {
       any found: Plane { gives_point(section, found, thrust, point) }
     }
 
-    is_at_limit = (section.limit_ratio(plane) - 1.0).abs() <= tolerance
-    is_balanced = (section.forces(plane).thrust - thrust).abs() <= tolerance * (greatest - least)
-    if not (is_at_limit and is_balanced) { fail NoBalance {} }
-    prove gives_point(section, plane, thrust, moments(section, plane))
-    points.push(moments(section, plane))
+    points.push(checked_point(section, thrust, drawn_in(section, thrust, traced, middle)))
   }
 
   points
+}
+
+// The searches only propose, as they also end at a jump past what's wanted.
+fn checked_point(section: Section, thrust: F64, plane: Plane) -> Vec2<F64> {
+  claim if succeeds { gives_point(section, plane, thrust, result) }
+  claim if succeeds { is_within_capacity(section, thrust, result) }
+
+  (least, greatest) = thrust_range(section)
+  is_at_limit = (section.limit_ratio(plane) - 1.0).abs() <= tolerance
+  is_balanced = (section.forces(plane).thrust - thrust).abs() <= tolerance * (greatest - least)
+  if not (is_at_limit and is_balanced) { fail NoBalance {} }
+  point = moments(section, plane)
+  if is_overload(limit_at(section, thrust, point)) { fail NoBalance {} }
+  point
+}
+
+fn limit_at(section: Section, thrust: F64, point: Vec2<F64>) -> Limit {
+  find_limit(section, Forces { thrust, mx: point.x, my: point.y }) else fail NoBalance {}
+}
+
+// A point's share is 1 only to within the searches' tolerances.
+fn is_overload(limit: Limit) -> Bool { not (limit.share <= 1.000001) }
+
+// If the plane's moments would be an overload, finds the limit between them and `middle`.
+fn drawn_in(section: Section, thrust: F64, plane: Plane, middle: Vec2<F64>) -> Plane {
+  outer = moments(section, plane)
+  var limit = limit_at(section, thrust, outer)
+  if not is_overload(limit) { return plane }
+  _ = find_root(0.0, 1.0, 0.9, tolerance / 10.0, part => {
+    limit = limit_at(section, thrust, middle.mix(outer, part)) catch NoBalance {} { return 1.0 }
+    limit.share - 1.0
+  })
+
+  limit.plane
 }
 
 fn moments(section: Section, plane: Plane) -> Vec2<F64> {
