@@ -23,15 +23,23 @@ pub fn mean_over_circle(concrete: Concrete, center: F64, spread: F64) -> (F64, F
   if high <= 0.0 { return (0.0, 0.0) }
 
   knots = concrete.curve.knots
-  var total = vec2(0.0, 0.0), start = chord_at(-1.0, concrete.stress(low))
-  for knot in knots[knots.partition_point(knot => knot.strain <= low)..] {
+  above = knots[knots.partition_point(knot => knot.strain <= low)..]
+  (at_low, at_high) = (concrete.stress(low), concrete.stress(high))
+
+  // Most bars are within one band.
+  if above.is_empty() or above[0].strain >= high {
+    return ((at_low + at_high) / 2.0, (at_high - at_low) / 8.0)
+  }
+
+  var total = vec2(0.0, 0.0), start = chord_at(-1.0, at_low)
+  for knot in above {
     if knot.strain >= high { break }
     cut = chord_at((knot.strain - center) / spread, knot.stress)
     total += band_integral(start, cut)
     start = cut
   }
 
-  total += band_integral(start, chord_at(1.0, concrete.stress(high)))
+  total += band_integral(start, chord_at(1.0, at_high))
   (total.x / pi, total.y / pi)
 }
 

@@ -9,7 +9,9 @@ pub fn settle(section: Section, load: Forces, is_done: fn(Plane) -> Bool) -> Pla
 
   // Long steps are quicker, but can leap over the peak of a curve that falls.
   for longest_step in [0.1, 0.01, 0.001] {
-    if descend(section, load, Vec3.zero(), longest_step, is_done) is some(plane) { return plane }
+    if descend(section, load, Vec3.zero(), longest_step, max_steps, is_done) is some(plane) {
+      return plane
+    }
   }
 
   none
@@ -19,18 +21,19 @@ const max_steps = 5000
 
 // The unbalanced force is the gradient of the potential energy, so this goes downhill by the BFGS
 // method. That needs no stiffness, which vanishes once the bars yield and the concrete cracks.
-// `longest_step` is a limit ratio.
+// `longest_step` is a limit ratio, and up to `max_short_steps` steps may stop short of it.
 pub fn descend(
   section: Section,
   load: Forces,
   start: Vec3<F64>,
   longest_step: F64,
+  max_short_steps: Int,
   is_done: fn(Plane) -> Bool,
 ) -> Plane? {
   claim if result is some(plane) { is_done(plane) }
 
   var strain = start, flexibility = Flexibility.identity()
-  var excess = excess_force(section, load, strain)
+  var excess = excess_force(section, load, strain), short_steps = 0
   for step in 0..max_steps {
     plane = section.to_plane(strain)
     if is_done(plane) { return plane }
@@ -45,6 +48,8 @@ pub fn descend(
     descent = -excess.dot(way)
     var distance = longest_step / section.limit_ratio(section.to_plane(way))
     if excess_force(section, load, strain + way.scale(distance)).dot(way) > 0.0 {
+      if short_steps >= max_short_steps { return none }
+      short_steps += 1
       distance *= find_root(0.0, 1.0, 0.5, 0.01, part => {
         excess_force(section, load, strain + way.scale(part * distance)).dot(way) / descent
       })

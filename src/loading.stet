@@ -53,11 +53,14 @@ fn find_crossing(section: Section, load: Forces, within: Stage, too_much: F64) -
   if nearest.part == 0.0 { none } else { section.limit_plane(nearest.strain) }
 }
 
-// Returns none if the section gives way first.
+// A stage starts near its answer. With all but rigid steel it may creep on and never settle.
+const short_steps_per_stage = 200
+
+// Returns none if the section gives way first, or doesn't settle.
 fn grow(section: Section, load: Forces, from: Stage, part: F64) -> Stage? {
   wanted = load.divided_by(1.0 / part)
   allowed = 1e-9 * section.to_vector(load).length()
-  plane = try descend(section, wanted, from.strain, 0.1, plane => {
+  plane = try descend(section, wanted, from.strain, 0.1, short_steps_per_stage, plane => {
     (section.to_vector(section.forces(plane)) - section.to_vector(wanted)).length() <= allowed
   })
 
