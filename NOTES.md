@@ -5,7 +5,9 @@ SPEC.md is a brief. These choices change the answers, so the owner should confir
 
 - **What is "the share of capacity"?** Here the thrust and both moments grow together until the section reaches its limit, and the share is the load divided by that limit. The other usual measure, moment over moment capacity at a fixed thrust, gives other percentages, and none for pure thrust.
 - **When is the section at its limit?** When the concrete or a bar reaches the last strain on its curve, or a wholly squeezed section reaches the concrete's squash strain. If a curve falls steeply after its peak, the section may carry more before it gets there. That isn't counted.
-- **Which limit counts if there are several?** A growing load can meet the limit more than once, mostly where a curve falls after its peak or has a step. The lowest that eight searches find is used, and a lower one may be missed. So there a share can differ from the moment curve, or change if the drawing is rotated. In random sections, under one load in a thousand was affected with usual curves, by up to 3%, or by 15% with steel that weakens before it breaks. Concrete that loses most of its strength is affected more. Rule 2 doesn't depend on this, since a passing load is balanced in its own right.
+- **Which limit counts if there are several?** The lowest that's found, by eight searches and by following the load up from nothing. Where a curve falls after its peak, that can be a state that the section reaches only after its own peak. With concrete that falls to a fifth of its strength, a column that carries 3,477 kN when evenly squeezed is given about 1,740 kN. The searches can miss such a state, so there a share can change if the drawing is rotated or mirrored: by up to 10% in trials with steel that weakens, and by a third with concrete that falls to nothing. The alternative is to count only what the growing load meets, which would pass lighter bars.
+- **Should the moment curve go past the thrust of an evenly stretched or squeezed section?** It doesn't. With uneven bars, a bent section can carry a little more, so a case can pass at a thrust that has no curve. The alternative is to trace the small loop that's there.
+- **Is there a tolerance on cover?** No, and positions are first rounded to 0.001 mm. So a bar with exactly the required cover at a sloping edge can be refused for less than a micrometer. The alternative is to allow for that rounding, and so accept bars that are that much short.
 - **Which design code?** None. There are no safety factors, minimum eccentricity, slenderness effects, steel ratios or clear spacing. The engineer puts factors in the curves and the loads.
 - **May bars differ in size?** No. "The lightest listed bar size" is taken to be one diameter for every bar.
 - **Does one misplaced bar refuse the whole file?** No. It refuses each size at which it overlaps or lacks cover, and the other sizes are still tried.
@@ -28,5 +30,5 @@ SPEC.md is a brief. These choices change the answers, so the owner should confir
 - A file needs a bar, a size and a load case. An unknown field is refused, and so is tension in the concrete's curve.
 - A share is rounded to the nearest 0.1%, but an overload reads at least 100.1%. Passing is decided before rounding.
 - If no size passes, the curves and cases are shown for the size whose worst share is least.
-- The moment curve is at the worst case's thrust by default. There's none at or beyond the thrust of an evenly stretched or squeezed section.
-- If a point of a curve can't be balanced, that curve is left out and the report says so. The load cases and the exit code don't depend on the curves.
+- The moment curve is at the worst case's thrust by default. A point of it that would be rated as an overload is drawn in towards the curve's middle, until it's at its limit.
+- If a point of a curve can't be balanced, that curve is left out and the report says so. So is a moment curve whose middle is an overload, or one with a point whose share jumps past 100% as it's drawn in. The load cases and the exit code don't depend on the curves.
