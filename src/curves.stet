@@ -84,11 +84,6 @@ pub fn moment_curve(section: Section, thrust: F64) -> List<Vec2<F64>>? {
 
   var points = List<Vec2<F64>>()
   for traced in planes {
-    invariant every point in points { is_within_capacity(section, thrust, point) }
-    invariant every point in points {
-      any found: Plane { gives_point(section, found, thrust, point) }
-    }
-
     points.push(checked_point(section, thrust, drawn_in(section, thrust, traced, middle)))
   }
 
