@@ -218,3 +218,73 @@ test "a reader that goes away ends the tool with 141" with scenarios {
     expect process.wait_for_exit(1m) == 141
   })
 }
+
+test "an octagon's bars that are set out for exactly the cover fit" with scenarios {
+  input = """
+    \{"outline": [[250.0, 103.553391], [103.553391, 250.0], [-103.553391, 250.0],
+       [-250.0, 103.553391], [-250.0, -103.553391], [-103.553391, -250.0], [103.553391, -250.0],
+       [250.0, -103.553391]],
+     "cover": 40,
+     "bars": [[200.0, 82.842712], [82.842712, 200.0], [-82.842712, 200.0], [-200.0, 82.842712],
+       [-200.0, -82.842712], [-82.842712, -200.0], [82.842712, -200.0], [200.0, -82.842712]],
+     "bar_sizes": [20, 25],
+     "concrete": [[0, 0], [0.0005, 8.75], [0.001, 15], [0.0015, 18.75], [0.002, 20],
+       [0.0035, 20]],
+     "squash_strain": 0.002, "steel": [[0, 0], [0.002175, 435], [0.045, 435]],
+     "loads": [\{"thrust": 2000, "mx": 150}]}
+    """
+  stdout = """
+    Section of 207107 mm² with 8 bars. Moments are about its centroid, (0.0, 0.0).
+
+    Bar sizes
+     Size  Steel mm²  Steel  Worst case  Share  Result
+    20 mm       2513  1.21%           1  58.9%  passes
+    25 mm       3927  1.90%                     refused
+
+    25 mm bars are refused:
+      bar 1 has less than 40 mm of cover at edge 1
+      bar 2 has less than 40 mm of cover at edge 1
+      bar 3 has less than 40 mm of cover at edge 2
+      bar 4 has less than 40 mm of cover at edge 3
+      bar 5 has less than 40 mm of cover at edge 4
+      bar 6 has less than 40 mm of cover at edge 5
+      bar 7 has less than 40 mm of cover at edge 6
+      bar 8 has less than 40 mm of cover at edge 7
+
+    Recommended: 20 mm bars.
+
+    """
+  with_tool(() => {
+    expect run_command("- --size 25", input: input) == CommandResult { exit_code: 1, stdout }
+  })
+}
+
+test "a bar may be 0.002 mm short of cover or overlap by that, and no more" with scenarios {
+  input = """
+    \{"outline": [[0, 0], [300, 0], [300, 500], [0, 500]], "cover": 40,
+     "bars": [[49.998, 50], [250, 49.997], [50, 450], [69.998, 450], [250, 450], [230.003, 450]],
+     "bar_sizes": [20],
+     "concrete": [[0, 0], [0.0005, 8.75], [0.001, 15], [0.0015, 18.75], [0.002, 20],
+       [0.0035, 20]],
+     "squash_strain": 0.002, "steel": [[0, 0], [0.002175, 435], [0.045, 435]],
+     "loads": [\{"thrust": 1000}]}
+    """
+  stdout = """
+    Section of 150000 mm² with 6 bars. Moments are about its centroid, (150.0, 250.0).
+
+    Bar sizes
+     Size  Steel mm²  Steel  Worst case  Share  Result
+    20 mm       1885  1.26%                     refused
+
+    20 mm bars are refused:
+      bar 2 has less than 40 mm of cover at edge 1
+      bar 5 overlaps bar 6
+      bar 6 overlaps bar 5
+
+    No size is recommended: none of them fits.
+
+    """
+  with_tool(() => {
+    expect run_command("-", input: input) == CommandResult { exit_code: 1, stdout }
+  })
+}
