@@ -1,3 +1,4 @@
+import math { pi, tau }
 import ./samples { example, point }
 
 fn refusal(from: Str, to: Str) -> Text {
@@ -68,4 +69,39 @@ test "there must be a bar, a size and a load case" {
   expect refusal(items_of("bars"), "") == `"bars": at least one bar is needed`
   expect refusal("[16, 20, 25, 32, 40]", "[]") == `"bar_sizes": at least one size is needed`
   expect refusal(items_of("loads"), "") == `"loads": at least one load case is needed`
+}
+
+type Sides = Int where 3 <= it <= 32
+
+// A regular polygon's corners as JSON, to six decimals.
+fn ring(sides: Sides, radius: F64, turn: F64, center: F64) -> Text {
+  corners = List.filled_by(sides, i => {
+    angle = turn + tau * F64(i) / F64(sides)
+    (x, y) = (center + radius * angle.cos(), center + radius * angle.sin())
+    "[{x.to_fixed(6)}, {y.to_fixed(6)}]"
+  })
+
+  corners.join(", ")
+}
+
+test "bars that just touch and have just the cover fit, however they're rounded" (
+  sides: Sides,
+  turn: u16,
+  center: u16,
+) {
+  // Each 20 mm bar touches its neighbors, and has 40 mm of cover at two edges.
+  half_angle = pi / F64(sides)
+  to_bar = 10.0 / half_angle.sin()
+  to_corner = to_bar + 50.0 / half_angle.cos()
+  outline = ring(sides, to_corner, F64(turn), F64(center) / 7.0)
+  bars = ring(sides, to_bar, F64(turn), F64(center) / 7.0)
+  drawn = example
+    .replace("[0, 0], [400, 0], [400, 600], [0, 600]", outline)
+    .replace(items_of("bars"), bars)
+  layout = parse(drawn).layout
+  expect layout.misfits(20) == []
+
+  // These bars are 0.004 mm short of cover, which rounding can't hide.
+  too_large = layout.misfits(20.008)
+  expect too_large.size == sides and too_large.all(misfit => misfit.fault is :lacks_cover(_))
 }

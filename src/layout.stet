@@ -13,21 +13,22 @@ pub data Layout { outline: Outline, bars: List<Point>, cover: Cover }
 pub type Fault = outside | lacks_cover(edge: Int) | overlaps(bar: Int)
 pub data Misfit { bar: Int, fault: Fault }
 
-// Whether some point of the edge is within the cover of the bar's surface.
+// Whether the bar's cover is more than 2 micrometers short at some point of the edge.
 spec fn Layout.is_too_near(self, edge: Edge, center: Point, diameter: Diameter) -> Bool {
-  any part: Int, whole: Int {
-    edge.is_in_circle_at(part, whole, center, diameter.units + 2 * @cover.units)
-  }
+  kept_clear = diameter.units + 2 * (@cover.units - 2)
+  kept_clear > 0
+    and any part: Int, whole: Int { edge.is_in_circle_at(part, whole, center, kept_clear) }
 }
 
+// Whether two bars overlap by more than 2 micrometers.
 spec fn overlap(center: Point, other: Point, diameter: Diameter) -> Bool {
   x = other.x - center.x
   y = other.y - center.y
-  x * x + y * y < diameter.units * diameter.units
+  diameter.units > 2 and x * x + y * y < (diameter.units - 2) * (diameter.units - 2)
 }
 
-// The rule for a bar: its center is in the concrete, no point of any edge is within the cover of
-// its surface, and no other bar's center is within a diameter of its own.
+// The rule for a bar: its center is in the concrete, it's not too near any edge, and it overlaps no
+// other bar.
 pub spec fn Layout.fits(self, index: Int, diameter: Diameter) -> Bool {
   center = @bars.get(index) else return false
   is_covered = every edge in @outline.edges { not @is_too_near(edge, center, diameter) }
