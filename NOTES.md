@@ -7,7 +7,6 @@ SPEC.md is a brief. These choices change the answers, so the owner should confir
 - **When is the section at its limit?** When the concrete or a bar reaches the last strain on its curve, or a wholly squeezed section reaches the concrete's squash strain. If a curve falls steeply after its peak, the section may carry more before it gets there. That isn't counted.
 - **Which limit counts if there are several?** The lowest that's found, by eight searches and by following the load up from nothing. Where a curve falls after its peak, that can be a state that the section reaches only after its own peak. With concrete that falls to a fifth of its strength, a column that carries 3,477 kN when evenly squeezed is given about 1,740 kN. The searches can miss such a state, so there a share can change if the drawing is rotated or mirrored: by up to 10% in trials with steel that weakens, and by a third with concrete that falls to nothing. The alternative is to count only what the growing load meets, which would pass lighter bars.
 - **Should the moment curve go past the thrust of an evenly stretched or squeezed section?** It doesn't. With uneven bars, a bent section can carry a little more, so a case can pass at a thrust that has no curve. The alternative is to trace the small loop that's there.
-- **Is there a tolerance on cover?** No, and positions are first rounded to 0.001 mm. So a bar with exactly the required cover at a sloping edge can be refused for less than a micrometer. The alternative is to allow for that rounding, and so accept bars that are that much short.
 - **Which design code?** None. There are no safety factors, minimum eccentricity, slenderness effects, steel ratios or clear spacing. The engineer puts factors in the curves and the loads.
 - **May bars differ in size?** No. "The lightest listed bar size" is taken to be one diameter for every bar.
 - **Does one misplaced bar refuse the whole file?** No. It refuses each size at which it overlaps or lacks cover, and the other sizes are still tried.
@@ -16,7 +15,7 @@ SPEC.md is a brief. These choices change the answers, so the owner should confir
 1. A bar size is recommended only if every load case passes with it, and no lighter listed size would do.
 2. A load case passes only if the section can really carry it: the forces balance, and no material is strained past the end of its curve.
 3. Concrete never carries tension.
-4. Bars that overlap or lack cover are refused by number, and bars that fit are never refused.
+4. Bars that overlap or lack cover by more than 0.002 mm are refused by number. A bar that I placed with the required cover and clear of the others is never refused.
 5. The results list every load case once, in the order that I gave them.
 6. The answer doesn't depend on where I drew the section, or which way round I listed its corners.
 

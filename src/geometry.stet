@@ -1,5 +1,4 @@
-// The drawing of a section. Lengths here are whole micrometers, so every test is exact, and a bar
-// that has just the required cover is never refused through rounding.
+// The drawing of a section. Lengths here are whole micrometers, so every test is exact.
 part geometry_proofs, winding_proofs
 
 import vectors { Vec2, vec2 }

@@ -58,6 +58,9 @@ pub spec fn Layout.is_first_fault(self, index: Int, diameter: Diameter, fault: F
   }
 }
 
+// In micrometers. Rounding moves a position by up to 0.71, so a gap can shrink by twice that.
+const allowance = 2
+
 // Returns the first thing that's wrong with a bar.
 fn Layout.fault(self, index: Size, diameter: Diameter) -> Fault? {
   require index < @bars.size
@@ -68,13 +71,15 @@ fn Layout.fault(self, index: Size, diameter: Diameter) -> Fault? {
   center = @bars[index]
   if not @outline.contains(center) { return :outside }
 
-  with_cover = diameter.units + 2 * @cover.units
-  if @outline.edges.find_where(edge => edge.enters_circle(center, with_cover)) is some(edge_index) {
-    return :lacks_cover(edge_index + 1)
+  with_cover = diameter.units + 2 * (@cover.units - allowance)
+  if with_cover > 0 {
+    too_near = @outline.edges.find_where(edge => edge.enters_circle(center, with_cover))
+    if too_near is some(edge_index) { return :lacks_cover(edge_index + 1) }
   }
 
+  spacing = max(diameter.units - allowance, 0)
   for other_index, other in @bars {
-    if other_index != index and center.distance_squared(other) < diameter.units * diameter.units {
+    if other_index != index and center.distance_squared(other) < spacing * spacing {
       return :overlaps(other_index + 1)
     }
   }
