@@ -288,3 +288,283 @@ test "a bar may be 0.002 mm short of cover or overlap by that, and no more" with
     expect run_command("-", input: input) == CommandResult { exit_code: 1, stdout }
   })
 }
+
+test "an L column whose concrete weakens is rated alike when it's turned" with scenarios {
+  input = """
+    \{"outline": [[0, 0], [800, 0], [800, 200], [200, 200], [200, 450], [0, 450]], "cover": 40,
+     "bars": [[50, 50], [750, 50], [750, 150], [150, 150], [150, 400], [50, 400]],
+     "bar_sizes": [16, 25],
+     "concrete": [[0, 0], [0.0004, 4.788], [0.0008, 8.512], [0.0012, 11.172], [0.0016, 12.768],
+       [0.002, 13.3], [0.0038, 11.305]],
+     "steel": [[0, 0], [0.002175, 435], [0.025, 435]],
+     "loads": [\{"thrust": 2682, "mx": 43.4, "my": -171.2}]}
+    """
+  turned = """
+    \{"outline": [[0, 0], [0, 800], [-200, 800], [-200, 200], [-450, 200], [-450, 0]],
+     "cover": 40,
+     "bars": [[-50, 50], [-50, 750], [-150, 750], [-150, 150], [-400, 150], [-400, 50]],
+     "bar_sizes": [16, 25],
+     "concrete": [[0, 0], [0.0004, 4.788], [0.0008, 8.512], [0.0012, 11.172], [0.0016, 12.768],
+       [0.002, 13.3], [0.0038, 11.305]],
+     "steel": [[0, 0], [0.002175, 435], [0.025, 435]],
+     "loads": [\{"thrust": 2682, "mx": -171.2, "my": -43.4}]}
+    """
+  stdout = """
+    Section of 210000 mm² with 6 bars. Moments are about its centroid, (328.6, 153.6).
+
+    Bar sizes
+     Size  Steel mm²  Steel  Worst case  Share  Result
+    16 mm       1206  0.57%           1  97.5%  passes
+    25 mm       2945  1.40%                     refused
+
+    25 mm bars are refused:
+      bar 1 has less than 40 mm of cover at edge 1
+      bar 2 has less than 40 mm of cover at edge 1
+      bar 3 has less than 40 mm of cover at edge 2
+      bar 5 has less than 40 mm of cover at edge 4
+      bar 6 has less than 40 mm of cover at edge 5
+
+    Recommended: 16 mm bars.
+
+    """
+  with_tool(() => {
+    expect run_command("- --size 25", input: input) == CommandResult { exit_code: 1, stdout }
+    expect run_command("- --size 25", input: turned)
+      == CommandResult { exit_code: 1, stdout: stdout.replace("(328.6, 153.6)", "(-153.6, 328.6)") }
+  })
+}
+
+test "a weaker state that's reached only after the peak doesn't count" with scenarios {
+  input = """
+    \{"outline": [[0, 0], [300, 0], [300, 500], [0, 500]], "cover": 35,
+     "bars": [[50, 50], [250, 50], [250, 450], [50, 450]], "bar_sizes": [20, 25, 32],
+     "concrete": [[0, 0], [0.002, 20], [0.004, 4], [0.006, 4]],
+     "steel": [[0, 0], [0.0025, 500], [0.05, 500]], "loads": [\{"thrust": 3400}]}
+    """
+  stdout = """
+    Section of 150000 mm² with 4 bars. Moments are about its centroid, (150.0, 250.0).
+
+    Bar sizes
+     Size  Steel mm²  Steel  Worst case  Share  Result
+    20 mm       1257  0.84%           1  97.8%  passes
+    25 mm       1963  1.31%           1  90.8%  passes
+    32 mm       3217  2.14%                     refused
+
+    32 mm bars are refused:
+      bar 1 has less than 35 mm of cover at edge 1
+      bar 2 has less than 35 mm of cover at edge 1
+      bar 3 has less than 35 mm of cover at edge 2
+      bar 4 has less than 35 mm of cover at edge 3
+
+    Recommended: 20 mm bars.
+
+    """
+  with_tool(() => {
+    expect run_command("- --size 32", input: input) == CommandResult { exit_code: 1, stdout }
+  })
+}
+
+test "a peak that comes before any strain limit is the capacity" with scenarios {
+  input = """
+    \{"outline": [[0, 0], [300, 0], [300, 500], [0, 500]], "cover": 35,
+     "bars": [[50, 50], [250, 50], [250, 450], [50, 450]], "bar_sizes": [20, 25, 32],
+     "concrete": [[0, 0], [0.002, 20], [0.004, 4], [0.006, 4]],
+     "steel": [[0, 0], [0.0025, 500], [0.05, 500]],
+     "loads": [\{"thrust": 1500, "mx": 100}, \{"thrust": 2500, "mx": 105, "my": 32}]}
+    """
+  stdout = """
+    Section of 150000 mm² with 4 bars. Moments are about its centroid, (150.0, 250.0).
+
+    Bar sizes
+     Size  Steel mm²  Steel  Worst case   Share  Result
+    20 mm       1257  0.84%           2  100.8%  FAILS
+    25 mm       1963  1.31%           2   91.1%  passes
+    32 mm       3217  2.14%                      refused
+
+    32 mm bars are refused:
+      bar 1 has less than 35 mm of cover at edge 1
+      bar 2 has less than 35 mm of cover at edge 1
+      bar 3 has less than 35 mm of cover at edge 2
+      bar 4 has less than 35 mm of cover at edge 3
+
+    Recommended: 25 mm bars.
+
+    """
+  with_tool(() => {
+    expect run_command("- --size 32", input: input) == CommandResult { exit_code: 1, stdout }
+  })
+}
+
+test "a dip that the section recovers from doesn't end its capacity" with scenarios {
+  input = """
+    \{"outline": [[0, 0], [300, 0], [300, 500], [0, 500]], "cover": 35,
+     "bars": [[50, 50], [250, 50], [250, 450], [50, 450]], "bar_sizes": [20, 32],
+     "concrete": [[0, 0], [0.002, 20], [0.0035, 20]],
+     "steel": [[0, 0], [0.0025, 500], [0.004, 450], [0.02, 600]], "loads": [\{"mx": 148}]}
+    """
+  stdout = """
+    Section of 150000 mm² with 4 bars. Moments are about its centroid, (150.0, 250.0).
+
+    Bar sizes
+     Size  Steel mm²  Steel  Worst case  Share  Result
+    20 mm       1257  0.84%           1  93.7%  passes
+    32 mm       3217  2.14%                     refused
+
+    32 mm bars are refused:
+      bar 1 has less than 35 mm of cover at edge 1
+      bar 2 has less than 35 mm of cover at edge 1
+      bar 3 has less than 35 mm of cover at edge 2
+      bar 4 has less than 35 mm of cover at edge 3
+
+    Recommended: 20 mm bars.
+
+    """
+  with_tool(() => {
+    expect run_command("- --size 32", input: input) == CommandResult { exit_code: 1, stdout }
+  })
+}
+
+test "the whole report for a column whose curves never fall" with scenarios {
+  stdout = """
+    Section of 240000 mm² with 8 bars. Moments are about its centroid, (200.0, 300.0).
+
+    Capacity with 25 mm bars: thrust N against Mx
+    N kN 6292.3                                ..*..
+                                           ..*.  |  .*..
+                                       ..*.      |      .*..
+                                   ..*.          |          .*..
+                                ..*              |              *..
+                             ...                 |                 ...
+                          ..*                    |                    *..
+                        ..                       |                       ..
+                      .*                         |                         *.
+                   ...                           |                           ...
+                  *                              |                              *
+                  .                              |                              .
+                 *                               |                               *
+                  .                              |                              .
+                   .                             |                             .
+                    *                            |                            *
+                     ...*                        |                        *...
+                 --------...*--------------------+--------------------*...--------
+                             ....*               |               *....
+                                  ..*.           |           .*..
+                                      ...*.      |      .*...
+                                           ..*.  |  .*..
+        -1708.2                                ..*..
+                 -638.9                                               Mx kNm 638.9
+
+      Mx kNm    N kN    Mx kNm     N kN    Mx kNm     N kN    Mx kNm    N kN
+         0.0  6292.3     638.9   1764.3       0.0  -1708.2    -638.9  1764.3
+        88.4  5986.0     573.3    760.2     -86.5  -1391.4    -609.0  2713.0
+       167.7  5620.1     498.5    327.3    -162.7  -1084.9    -528.5  3523.2
+       240.4  5283.2     426.2      0.0    -256.1   -707.1    -429.1  4281.6
+       308.6  4967.4     324.1   -429.8    -324.1   -429.8    -308.6  4967.4
+       429.1  4281.6     256.1   -707.1    -426.2      0.0    -240.4  5283.2
+       528.5  3523.2     162.7  -1084.9    -498.5    327.3    -167.7  5620.1
+       609.0  2713.0      86.5  -1391.4    -573.3    760.2     -88.4  5986.0
+
+    Capacity with 25 mm bars: thrust N against My
+    N kN 6292.3                                ..*..
+                                          ..*..  |  ..*..
+                                      ..*.       |       .*..
+                                  ..*.           |           .*..
+                               ..*               |               *..
+                            ...                  |                  ...
+                          .*                     |                     *.
+                        ..                       |                       ..
+                      *.                         |                         .*
+                    ..                           |                           ..
+                  *.                             |                             .*
+                  .                              |                              .
+                 .                               |                               .
+                 *.                              |                              .*
+                   .                             |                             .
+                    .*                           |                           *.
+                      ...*                       |                       *...
+                 ---------..*--------------------+--------------------*..---------
+                             ....*               |               *....
+                                  ..*.           |           .*..
+                                      ..*.       |       .*..
+                                          ..*..  |  ..*..
+        -1708.2                                ..*..
+                 -398.9                                               My kNm 398.9
+
+      My kNm    N kN    My kNm     N kN    My kNm     N kN    My kNm    N kN
+         0.0  6292.3     398.9   1652.3       0.0  -1708.2    -398.9  1652.3
+        58.7  5956.0     348.8    693.9     -57.9  -1398.1    -385.7  2577.1
+       111.0  5577.9     303.5    298.9    -107.1  -1071.0    -340.2  3401.6
+       158.8  5234.2     263.6      0.0    -164.8   -682.7    -280.0  4190.4
+       203.5  4913.1     205.2   -408.2    -205.2   -408.2    -203.5  4913.1
+       280.0  4190.4     164.8   -682.7    -263.6      0.0    -158.8  5234.2
+       340.2  3401.6     107.1  -1071.0    -303.5    298.9    -111.0  5577.9
+       385.7  2577.1      57.9  -1398.1    -348.8    693.9     -58.7  5956.0
+
+    Capacity with 25 mm bars: My against Mx at 1800.0 kN, with case 3 as X
+    My kNm 403.7                               ...*...
+                                          ...*.   |   .*...
+                                      ..*.        |        .*..
+                                   *..            |            ..*
+                                ...               |               ...
+                             ..*                  |                  *..
+                          *..                     |                     ..*
+                        ..                        |                        ..
+                      *.                          |                          .*
+                    ..                            |                            ..
+                   *                              |                              *
+                  *-------------------------------+-------------------------------*
+                   *                              |                              *
+                    ..                            |                            ..
+                      *.                          |                          .*
+                        ..                        |                        ..
+                          *..                     |                     ..*
+                             ..*                  |                  *..
+                                ...               |               ...
+                                   *..            |         X  ..*
+                                      ..*.        |        .*..
+                                          ...*.   |   .*...
+          -403.7                               ...*...
+                  -640.5                                               Mx kNm 640.5
+
+      Mx kNm  My kNm    Mx kNm  My kNm    Mx kNm  My kNm    Mx kNm  My kNm
+       640.5     0.0       0.0   403.7    -640.5     0.0       0.0  -403.7
+       620.3    49.3     -95.4   379.7    -620.3   -49.3      95.4  -379.7
+       553.8   111.6    -195.6   334.7    -553.8  -111.6     195.6  -334.7
+       474.6   171.7    -291.3   286.5    -474.6  -171.7     291.3  -286.5
+       385.8   231.6    -385.8   231.6    -385.8  -231.6     385.8  -231.6
+       291.3   286.5    -474.6   171.7    -291.3  -286.5     474.6  -171.7
+       195.6   334.7    -553.8   111.6    -195.6  -334.7     553.8  -111.6
+        95.4   379.7    -620.3    49.3     -95.4  -379.7     620.3   -49.3
+
+    Load cases with 25 mm bars
+    #  Case        Thrust kN  Mx kNm  My kNm  Share  Result  Axis angle  Depth mm
+    1  gravity        4200.0    90.0    60.0  74.9%  passes     outside
+    2  wind north     2400.0   520.0    80.0  93.1%  passes      -26.3°     425.7
+    3  wind east      1800.0   210.0  -300.0  93.3%  passes       72.0°     298.1
+    4  uplift         -450.0   120.0     0.0  53.7%  passes        0.0°      51.1
+
+    Bar sizes
+     Size  Steel mm²  Steel  Worst case   Share  Result
+    16 mm       1608  0.67%           3  129.4%  FAILS
+    20 mm       2513  1.05%           3  111.1%  FAILS
+    25 mm       3927  1.64%           3   93.3%  passes
+    32 mm       6434  2.68%           2   76.8%  passes
+    40 mm      10053  4.19%                      refused
+
+    40 mm bars are refused:
+      bar 1 has less than 40 mm of cover at edge 1
+      bar 2 has less than 40 mm of cover at edge 1
+      bar 3 has less than 40 mm of cover at edge 1
+      bar 4 has less than 40 mm of cover at edge 2
+      bar 5 has less than 40 mm of cover at edge 2
+      bar 6 has less than 40 mm of cover at edge 3
+      bar 7 has less than 40 mm of cover at edge 3
+      bar 8 has less than 40 mm of cover at edge 4
+
+    Recommended: 25 mm bars.
+
+    """
+  with_tool(() => {
+    expect run_command("column.json") == CommandResult { exit_code: 0, stdout }
+  })
+}
