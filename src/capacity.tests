@@ -1,6 +1,6 @@
-import vectors { vec2 }
+import vectors { Vec2, vec2 }
 import ./fiber_model
-import ./geometry { Outline }
+import ./geometry { Outline, Point }
 import ./layout { Layout }
 import ./materials { Concrete }
 import ./samples {
@@ -230,6 +230,97 @@ test "awkward sections and curves still balance" (thrust: Step, mx: Step, my: St
     wall = section_of(wall_corners, [(50, 150), (5850, 5950)], Concrete(curve))
     for section in [one_bar, wall] {
       expect share(section, F64(thrust) * 30.0, F64(mx), F64(my)) >= 0.0
+    }
+  }
+}
+
+// The channel, with curves that fall.
+type Weakening = gently | to_a_fifth | then_recovers | steel_dips | steel_necks
+
+fn Weakening.model(self) -> fiber_model.Model {
+  var model = fiber_model.channel()
+  match self {
+    :gently => {}
+    :to_a_fifth => model.concrete = [(0.0, 0.0), (0.002, 20.0), (0.004, 4.0), (0.006, 4.0)]
+    :then_recovers => {
+      model.concrete = [(0.0, 0.0), (0.002, 30.0), (0.003, 22.0), (0.009, 36.0)]
+      model.squash_strain = 0.009
+    }
+    :steel_dips => model.steel = [(0.0, 0.0), (0.0025, 500.0), (0.004, 450.0), (0.02, 600.0)]
+    :steel_necks => model.steel = [(0.0, 0.0), (0.002, 400.0), (0.005, 550.0), (0.05, 300.0)]
+  }
+
+  model
+}
+
+test "a model that's loaded slowly bears 99% of a capacity, and not 101%" (
+  curves: Weakening,
+  n: Step,
+  a: Step,
+  b: Step,
+) {
+  set_time_limit(120s)
+  (thrust, mx, my) = (F64(n) * 30.0, F64(a) * 3.0, F64(b) * 3.0)
+  if (n, a, b) == (0, 0, 0) { return }
+  model = curves.model()
+  found = share(samples.channel_like(model), thrust, mx, my)
+  for part in [0.99, 1.01] {
+    factor = part / found
+    expect model.bears(factor * thrust, factor * mx, factor * my) == (part < 1.0)
+  }
+}
+
+type Degrees = Int where 0 <= it < 360
+
+// Mirrors x if `flip` is -1, and then turns about the origin.
+fn redrawn(at: Vec2<F64>, flip: F64, turn: Degrees) -> Vec2<F64> {
+  angle = F64(turn).to_radians()
+  vec2(flip * at.x, at.y).rotate(vec2(angle.cos(), angle.sin()))
+}
+
+fn redrawn_points(drawn: [Point], flip: F64, turn: Degrees) -> List<Point> {
+  drawn.map(point => {
+    at = redrawn(vec2(F64(point.x), F64(point.y)), flip, turn)
+    (x, y) = (at.x.round().to_int(), at.y.round().to_int())
+    Point { x: x else panic("it's in range"), y: y else panic("it's in range") }
+  })
+}
+
+// The share once a drawing and its load are mirrored and turned, and the positions are rounded.
+fn redrawn_share(
+  layout: Layout,
+  model: fiber_model.Model,
+  load: Forces,
+  flip: F64,
+  turn: Degrees,
+) -> F64 {
+  corners = redrawn_points(layout.outline.edges.map(edge => edge.from), flip, turn)
+  section = Section(
+    Layout { outline: Outline(corners), bars: redrawn_points(layout.bars, flip, turn), cover: 0 },
+    25,
+    Concrete(knots(model.concrete), model.squash_strain),
+    materials.Steel(knots(model.steel)),
+  )
+  moment = redrawn(vec2(load.my, load.mx), flip, turn)
+  share(section, load.thrust, moment.y, moment.x)
+}
+
+test "where a curve falls, turning or mirroring the drawing changes no share" (
+  curves: Weakening,
+  n: Step,
+  a: Step,
+  b: Step,
+  turn: Degrees,
+) {
+  set_time_limit(120s)
+  model = curves.model()
+  outline = Outline(points(fiber_model.channel_corners))
+  load = Forces { thrust: F64(n) * 30.0, mx: F64(a) * 3.0, my: F64(b) * 3.0 }
+  channel = Layout { outline, bars: points(model.bars), cover: 0 }
+  for layout in [channel, samples.rectangular_layout()] {
+    expected = redrawn_share(layout, model, load, 1.0, 0)
+    for flip in [1.0, -1.0] {
+      expect is_near(redrawn_share(layout, model, load, flip, turn), expected, 1e-4 * expected)
     }
   }
 }

@@ -1,5 +1,6 @@
 // A slow, plain model of a section, which shares no code with the real one. It adds up the stress
 // in small squares of concrete, and so needs no clipping.
+import vectors { Vec3, vec3 }
 
 // `blocks` are rectangles that don't overlap, as (left, bottom, right, top) in multiples of 5 mm.
 pub data Model {
@@ -85,6 +86,59 @@ pub fn Model.survives(self, a: F64, b: F64, c: F64) -> Bool {
 pub fn Model.is_at_limit(self, a: F64, b: F64, c: F64) -> Bool {
   (less, more) = (1.0 - 1e-6, 1.0 + 1e-6)
   @survives(less * a, less * b, less * c) and not @survives(more * a, more * b, more * c)
+}
+
+// A patch of one material at (x, y, 1) from the centroid.
+data Patch { at: Vec3<F64>, area: F64, is_steel: Bool }
+
+fn Model.patches(self) -> List<Patch> {
+  (center_x, center_y) = @centroid()
+  var patches = List<Patch>()
+  for (left, bottom, right, top) in @blocks {
+    for column in left..right by cell {
+      for row in bottom..top by cell {
+        (x, y) = (F64(column) + F64(cell) / 2.0, F64(row) + F64(cell) / 2.0)
+        at = vec3(x - center_x, y - center_y, 1.0)
+        patches.push(Patch { at, area: F64(cell * cell), is_steel: false })
+      }
+    }
+  }
+
+  area = 0.785398163397 * @diameter * @diameter
+  for (x, y) in @bars {
+    at = vec3(F64(x) - center_x, F64(y) - center_y, 1.0)
+    patches.append([Patch { at, area, is_steel: true }, Patch { at, area: -area, is_steel: false }])
+  }
+
+  patches
+}
+
+// Whether the section survives a load that's put on slowly and then left there, in kN and kNm.
+//
+// It knows nothing of peaks. At each tick, the section takes up the strain of an elastic one whose
+// every patch has its last stress over its last strain as a modulus. Under a load that's 1% too
+// much, that strain creeps on by about 1% a tick until the section recovers or fails.
+pub fn Model.bears(self, thrust: F64, mx: F64, my: F64) -> Bool {
+  patches = @patches()
+  var strain = vec3(0.0, 0.0, 1e-6)
+  for tick in 1..=600 {
+    var x = vec3(0.0, 0.0, 0.0), y = vec3(0.0, 0.0, 0.0), z = vec3(0.0, 0.0, 0.0)
+    for patch in patches {
+      here = strain.dot(patch.at)
+      stress = if patch.is_steel { look_up(@steel, here.abs()) } else { look_up(@concrete, here) }
+      if stress == 0.0 { continue }
+      row = patch.at.scale(patch.area * stress / here.abs())
+      (x, y, z) = (x + row.scale(patch.at.x), y + row.scale(patch.at.y), z + row)
+    }
+
+    // Cramer's rule.
+    load = vec3(my * 1e6, mx * 1e6, thrust * 1e3).scale(min(F64(tick) / 100.0, 1.0))
+    strain = vec3(load.dot(y.cross(z)), load.dot(z.cross(x)), load.dot(x.cross(y)))
+      .scale(1.0 / x.dot(y.cross(z)))
+    if not @survives(strain.z, strain.x, strain.y) { return false }
+  }
+
+  true
 }
 
 fn Model.centroid(self) -> (F64, F64) {
