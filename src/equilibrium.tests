@@ -26,3 +26,14 @@ test "a load that's beyond the section's strength never settles" {
   load = Forces { thrust: each(-700.0, 4000.0), mx: 0.0, my: 0.0 }
   expect settled(rectangular_section(), load) is none
 }
+
+test "a section that's held along a load bends until its forces point that way" {
+  section = channel_section()
+  strain = vec3(each(-0.0006, 0.0, 0.001), each(-0.0007, 0.0009), 0.0002)
+  force = force_at(section, strain)
+  frame = Frame(section, force.normalize_or_zero())
+  start = strain + frame.sides.0.scale(2e-4) - frame.sides.1.scale(3e-4)
+  found = relax(section, frame, start, each(1e-5, 0.05)) else panic("no balance was found")
+  expect is_near((found.strain - strain).length(), 0.0, 1e-9)
+  expect is_near(found.load, force.length(), 1e-4)
+}

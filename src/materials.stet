@@ -6,8 +6,12 @@ pub type Stress = F64 where 0.0 <= it <= 1e6, "a stress must be from 0 to 1,000,
 
 pub data Knot { strain: Strain, stress: Stress }
 
+// The strains between which a curve's stress keeps falling.
+pub data Fall { from: F64, to: F64 }
+
 // Straight lines that join the knots, from the origin up to the strain at which the material fails.
-pub type Curve { pub readonly knots: List<Knot> } where knots.size >= 2
+pub type Curve { pub readonly knots: List<Knot>, pub readonly falls: List<Fall> }
+  where knots.size >= 2
   claim @knots[0].strain == 0.0 and @knots[0].stress == 0.0
   claim every i in 1..@knots.size { @knots[i].strain - @knots[i - 1].strain >= 1e-9 }
 
@@ -30,7 +34,33 @@ fn Curve.new(knots: [Knot]) -> Curve {
     if step < least_strain_step { fail CurveProblem.strains_not_rising }
   }
 
-  Curve { knots: copy knots }
+  Curve { knots: copy knots, falls: find_falls(knots) }
+}
+
+fn find_falls(knots: [Knot]) -> List<Fall> {
+  var falls = List<Fall>()
+  for i in 1..knots.size {
+    (low, high) = (knots[i - 1], knots[i])
+    if high.stress >= low.stress { continue }
+    if edit falls.last() is some(fall) and fall.to == low.strain {
+      fall.to = high.strain
+    } else {
+      falls.push(Fall { from: low.strain, to: high.strain })
+    }
+  }
+
+  falls
+}
+
+// The greatest part of any one fall that's between two strains, from 0 to 1.
+pub fn Curve.fall_between(self, a: F64, b: F64) -> F64 {
+  var greatest = 0.0
+  for fall in @falls {
+    within = min(max(a, b), fall.to) - max(min(a, b), fall.from)
+    greatest = max(greatest, within / (fall.to - fall.from))
+  }
+
+  greatest
 }
 
 pub fn Curve.last_strain(self) -> F64 {

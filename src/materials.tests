@@ -34,3 +34,12 @@ test "a curve that no material has is refused" {
   expect Steel(knots([(0.0, 0.0), (0.002, 400.0), (0.05, 0.0)])) fails :slack_steel
   expect Steel(knots([(0.0, 0.0), (0.002, 0.0), (0.05, 400.0)])) fails :slack_steel
 }
+
+test "a curve's falls are its runs of falling stress, and a level stretch isn't one" {
+  expect bilinear_concrete().curve.falls == [] and plastic_steel().curve.falls == []
+  curve = Curve(knots([(0.0, 0.0), (0.1, 9.0), (0.2, 8.0), (0.3, 5.0), (0.4, 5.0), (0.5, 4.0)]))
+  expect curve.falls == [Fall { from: 0.1, to: 0.3 }, Fall { from: 0.4, to: 0.5 }]
+  expect curve.fall_between(0.0, 0.1) == 0.0 and curve.fall_between(0.3, 0.4) == 0.0
+  expect is_near(curve.fall_between(0.15, 0.0), 0.25)
+  expect is_near(curve.fall_between(0.25, 0.475), 0.75)
+}

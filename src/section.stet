@@ -85,6 +85,41 @@ pub fn Section.strain_range(self, plane: Plane) -> (F64, F64) {
   (least, greatest)
 }
 
+// The greatest strain in the concrete, whether it's squeezed or stretched.
+pub fn Section.largest_strain(self, strain: Vec3<F64>) -> F64 {
+  (least, greatest) = @strain_range(@to_plane(strain))
+  max(-least, greatest)
+}
+
+// The product of two strains, averaged over the corners.
+pub fn Section.mean_product(self, a: Vec3<F64>, b: Vec3<F64>) -> F64 {
+  (first, second) = (@to_plane(a), @to_plane(b))
+  @corners.sum(corner => first.strain(corner) * second.strain(corner)) / F64(@corners.size)
+}
+
+// Up to this strain, both curves are straight and no limit is reached.
+pub fn Section.straight_strain(self) -> F64 {
+  min(@concrete.squash_strain, min(@concrete.curve.knots[1].strain, @steel.curve.knots[1].strain))
+}
+
+// Whether either material's curve ever falls.
+pub fn Section.weakens(self) -> Bool {
+  not (@concrete.curve.falls.is_empty() and @steel.curve.falls.is_empty())
+}
+
+// The greatest part of a fall that a bar, or the most squeezed concrete, passes between two
+// strains.
+pub fn Section.fall_between(self, a: Vec3<F64>, b: Vec3<F64>) -> F64 {
+  (from, to) = (@to_plane(a), @to_plane(b))
+  var greatest = @concrete.curve.fall_between(@strain_range(from).1, @strain_range(to).1)
+  for bar in @bars {
+    in_bar = @steel.curve.fall_between(from.strain(bar).abs(), to.strain(bar).abs())
+    greatest = max(greatest, in_bar)
+  }
+
+  greatest
+}
+
 // No concrete is squeezed, and no bar is squeezed or stretched, past the last strain on its curve,
 // to about one part in ten million. Strain is linear, so the concrete's is greatest at a corner.
 pub spec fn Section.is_within_curves(self, plane: Plane) -> Bool {
