@@ -3,10 +3,12 @@ import math { pi }
 import vectors { Vec3 }
 import ./equilibrium { settle }
 import ./loading { earlier_limit }
+import ./peak { ascend }
 import ./roots { find_root }
 import ./section { Forces, Plane, Section }
 
-// The section's state once the load has grown to its limit. The load is `share` times `forces`.
+// The section's state at its capacity: the first strain limit that a growing load meets, or a peak
+// before it. The load is `share` times `forces`.
 pub data Limit { plane: Plane, forces: Forces, share: F64 }
 
 pub type Rating =
@@ -62,13 +64,31 @@ pub fn rate(section: Section, load: Forces) -> Rating {
   // A load is called an overload only if the section reaches its limit under a part of it.
   claim if result is :overloaded(limit) { is_limit(section, load, limit) and limit.share > 1.0 }
 
+  // That state is within the curves, and it's short of a strain limit only if one of them falls.
+  claim if result.limit() is some(limit) {
+    section.is_within_curves(limit.plane)
+      and (section.weakens() or (section.limit_ratio(limit.plane) - 1.0).abs() <= 1e-7)
+  }
+
   if load.is_zero() { return :unloaded }
+  if section.weakens() { return rate_by_peak(section, load) else :unbalanced }
   limit = find_limit(section, load) else return :unbalanced
   if not (limit.share <= 1.0) { return :overloaded(limit) }
   if carries(section, load, limit.plane, limit.forces) { return :carried(limit, limit.plane) }
   plane = settle(section, load, plane => carries(section, load, plane, limit.forces))
     else return :unbalanced
   :carried(limit, plane)
+}
+
+// Next to a peak, `settle` can leap over the balance. So it's first looked for on the way up.
+fn rate_by_peak(section: Section, load: Forces) -> Rating? {
+  ahead = try direction(section.to_vector(load))
+  ascent = try ascend(section, ahead)
+  limit = try to_limit(section, load, ahead, ascent.peak_plane())
+  if not (limit.share <= 1.0) { return :overloaded(limit) }
+  on_the_way = ascent.plane_under(limit.share)
+  if carries(section, load, on_the_way, limit.forces) { return :carried(limit, on_the_way) }
+  :carried(limit, try settle(section, load, plane => carries(section, load, plane, limit.forces)))
 }
 
 // How far forces may be from a balance, as a part of the capacity, and a strain from its limit.
@@ -83,9 +103,11 @@ fn is_close(section: Section, a: Forces, b: Forces, capacity: Forces) -> Bool {
 }
 
 pub fn is_limit(section: Section, load: Forces, limit: Limit) -> Bool {
+  ratio = section.limit_ratio(limit.plane)
+  may_be_peak = section.weakens() and ratio < 1.0
   limit.share > 0.0
     and limit.forces == section.forces(limit.plane)
-    and (section.limit_ratio(limit.plane) - 1.0).abs() <= tolerance
+    and ((ratio - 1.0).abs() <= tolerance or may_be_peak)
     and is_close(section, load.divided_by(limit.share), limit.forces, limit.forces)
 }
 
@@ -94,16 +116,22 @@ pub fn carries(section: Section, load: Forces, plane: Plane, capacity: Forces) -
     and is_close(section, load, section.forces(plane), capacity)
 }
 
-// The limit surface can fold, so that a growing load meets it more than once. That's rare unless a
-// curve falls after its peak, but several searches are always compared.
+// The limit surface can fold, so that a growing load meets it more than once. That's rare, but
+// several searches are compared.
 const limits_compared = 8
 const max_attempts = 64
 
-// Returns the lowest limit found, or none if the load is zero or no balance is found.
+// Returns the state at the load's capacity, or none if the load is zero or no balance is found.
 pub fn find_limit(section: Section, load: Forces) -> Limit? {
   claim if result is some(limit) { is_limit(section, load, limit) }
 
   ahead = try direction(section.to_vector(load))
+  if section.weakens() {
+    ascent = try ascend(section, ahead)
+    return to_limit(section, load, ahead, ascent.peak_plane())
+  }
+
+  // Where no curve falls, the load only grows, so the capacity is at the lowest strain limit.
   var lowest = try lowest_searched(section, load, ahead)
 
   // The searches can all miss a limit that the growing load meets sooner, or even several.

@@ -81,23 +81,33 @@ test "a strain that's a millionth off its limit isn't at it, and one that's past
 
 type Step = Int where -100 <= it <= 100
 
-test "the fiber model carries each load at its limit" (thrust: Step, mx: Step, my: Step) {
+test "the fiber model carries each load at its limit" (
+  thrust: Step,
+  mx: Step,
+  my: Step,
+  weakens: Bool,
+) {
   if (thrust, mx, my) == (0, 0, 0) { return }
   load = Forces { thrust: F64(thrust) * 30.0, mx: F64(mx) * 3.0, my: F64(my) * 3.0 }
-  limit = find_limit(channel_section(), load) else panic("no balance was found")
+  var model = fiber_model.channel()
+  if not weakens { model.concrete[3].1 = 30.0 }
+  limit = find_limit(samples.channel_like(model), load) else panic("no balance was found")
 
-  model = fiber_model.channel()
   (a, b, c) = (limit.plane.at_centroid, limit.plane.slope.x, limit.plane.slope.y)
   carried = model.forces(a, b, c)
   expect is_near(carried.0, load.thrust / limit.share, 1.0)
   expect is_near(carried.1, load.mx / limit.share, 0.2)
   expect is_near(carried.2, load.my / limit.share, 0.2)
 
-  // The centroid is at (230, 140). Nothing is past its limit, and something has reached it.
+  // The centroid is at (230, 140). Nothing is past its limit.
   in_concrete = fiber_model.channel_corners.map(((x, y)) => a + b * F64(x - 230) + c * F64(y - 140))
   in_bars = model.bars.map(((x, y)) => (a + b * F64(x - 230) + c * F64(y - 140)).abs())
   expect in_concrete.all(strain => strain < 0.0038 + 1e-9)
   expect in_bars.all(strain => strain < 0.01 + 1e-9)
+  expect model.survives(0.999999 * a, 0.999999 * b, 0.999999 * c)
+
+  // Something has reached it, unless the section can peak first.
+  if weakens { return }
   expect in_concrete.any(strain => is_near(strain, 0.0038, 1e-9))
     or in_bars.any(strain => is_near(strain, 0.01, 1e-9))
     or in_concrete.all(strain => strain > 0.0)
@@ -199,7 +209,9 @@ test "searches that fail are tried again, as they can hide a lower limit" {
   // The first eight searches find only a limit at which this load's share is 106%.
   concrete = Concrete(knots([(0.0, 0.0), (0.002, 60.0), (0.0021, 0.0), (0.01, 0.0)]))
   section = Section(samples.rectangular_layout(), 25, concrete, plastic_steel())
-  expect is_near(share(section, 1420.0, 52.0, -8.0), 1.224, 1e-3)
+  load = Forces { thrust: 1420.0, mx: 52.0, my: -8.0 }
+  lowest = lowest_searched(section, load, section.to_vector(load).normalize_or_zero())
+  expect lowest is some(limit) and is_near(limit.share, 1.224, 1e-3)
 }
 
 test "a load that's next to the peak of a falling curve passes" {
@@ -213,9 +225,11 @@ test "a load that's next to the peak of a falling curve passes" {
 test "a load passes anywhere short of its limit, and fails beyond it" (n: Step, a: Step, b: Step) {
   load = Forces { thrust: F64(n) * 30.0, mx: F64(a) * 3.0, my: F64(b) * 3.0 }
   if load.is_zero() { return }
-  for section in [rectangular_section(), channel_section()] {
+  set_time_limit(120s)
+  weakening = Weakening.all.map(curves => samples.channel_like(curves.model()))
+  for section in weakening + [rectangular_section()] {
     at_limit = load.divided_by(share(section, load.thrust, load.mx, load.my))
-    for part in [0.01, 0.6, 0.999, 1.001] {
+    for part in [1e-6, 0.01, 0.6, 0.999, 0.999999, 1.000001, 1.001] {
       expect rate(section, at_limit.divided_by(1.0 / part)).passes() == (part < 1.0)
     }
   }
@@ -323,4 +337,71 @@ test "where a curve falls, turning or mirroring the drawing changes no share" (
       expect is_near(redrawn_share(layout, model, load, flip, turn), expected, 1e-4 * expected)
     }
   }
+}
+
+fn rectangle_of(concrete: Concrete, steel: [(F64, F64)]) -> Section {
+  Section(samples.rectangular_layout(), 20, concrete, materials.Steel(knots(steel)))
+}
+
+test "a peak before the strain limit, by hand" {
+  // The concrete is at 20 MPa and the bars at 400 MPa, long before this squash strain.
+  concrete = Concrete(knots([(0.0, 0.0), (0.002, 20.0), (0.004, 4.0), (0.006, 4.0)]), 0.006)
+  section = rectangle_of(concrete, [(0.0, 0.0), (0.002, 400.0), (0.02, 600.0), (0.05, 450.0)])
+  expect is_near(share(section, 3477.522, 0.0, 0.0), 1.0)
+  expect is_near(share(section, -753.9822, 0.0, 0.0), 1.0)
+}
+
+test "a narrow spike on a level curve isn't stepped over, by hand" {
+  steel = [
+    (0.0, 0.0),
+    (0.002, 400.0),
+    (0.03, 400.0),
+    (0.0301, 600.0),
+    (0.0302, 400.0),
+    (0.05, 400.0),
+  ]
+  expect is_near(share(rectangle_of(bilinear_concrete(), steel), -753.9822, 0.0, 0.0), 1.0)
+}
+
+test "a dip counts only if the section recovers within the strain limits, by hand" {
+  // The bars yield at 500 MPa, and break at 480 or at 600 MPa.
+  last = each(480.0, 600.0)
+  steel = [(0.0, 0.0), (0.0025, 500.0), (0.004, 450.0), (0.02, last)]
+  section = rectangle_of(bilinear_concrete(), steel)
+  expect is_near(share(section, -1.256637 * max(last, 500.0), 0.0, 0.0), 1.0)
+}
+
+test "an even squeeze that could only be balanced on a knife's edge isn't carried" {
+  // Evenly squeezed, these bars would gain more than the concrete loses, up to 4,076 kN. But
+  // they're too near the middle to stop the section from bending, however it's drawn.
+  model = fiber_model.Model {
+    blocks: [(0, 0, 300, 300)],
+    bars: [(135, 135), (165, 135), (165, 165), (135, 165)],
+    diameter: 25.0,
+    concrete: [(0.0, 0.0), (0.002, 30.0), (0.005, 24.0)],
+    squash_strain: 0.005,
+    steel: [(0.0, 0.0), (0.005, 1000.0)],
+  }
+
+  layout = Layout { outline: samples.rectangle(300, 300), bars: points(model.bars), cover: 0 }
+  load = Forces { thrust: 4000.0, mx: 0.0, my: 0.0 }
+  found = redrawn_share(layout, model, load, 1.0, 0)
+  expect found > 1.0
+  expect is_near(redrawn_share(layout, model, load, each(1.0, -1.0), each(17, 45, 90)), found, 1e-4)
+  expect model.bears(0.99 * 4000.0 / found, 0.01, 0.02)
+  expect not model.bears(1.01 * 4000.0 / found, 0.01, 0.02)
+}
+
+test "the axis is that at the peak" {
+  section = samples.channel_like(Weakening.to_a_fifth.model())
+  limit = rate(section, Forces { thrust: 1500.0, mx: 80.0, my: 30.0 }).limit()
+    else panic("no balance was found")
+  expect section.limit_ratio(limit.plane) < 0.9
+  expect is_near(section.forces(limit.plane).thrust * limit.share, 1500.0, 1e-3)
+}
+
+test "concrete that snaps to nothing just at the strain limit still has a capacity" {
+  concrete = Concrete(knots([(0.0, 0.0), (0.002, 60.0), (0.0021, 0.0), (0.01, 0.0)]))
+  section = section_of([(0, 0), (600, 346), (0, 692)], [(60, 104), (480, 346), (60, 588)], concrete)
+  expect share(section, 1000.0, each(0.0, 0.01, 0.039), each(0.0, 0.004)) < 0.1
 }

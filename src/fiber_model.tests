@@ -113,32 +113,44 @@ fn Model.patches(self) -> List<Patch> {
   patches
 }
 
-// Whether the section survives a load that's put on slowly and then left there, in kN and kNm.
+// Whether the section survives a load that's put on in fifty steps, in kN and kNm.
 //
-// It knows nothing of peaks. At each tick, the section takes up the strain of an elastic one whose
-// every patch has its last stress over its last strain as a modulus. Under a load that's 1% too
-// much, that strain creeps on by about 1% a tick until the section recovers or fails.
+// It knows nothing of peaks. Under a load that's 1% too much, the strain creeps on by about 1% a
+// tick, until the section recovers or fails. Each step waits for that to stop.
 pub fn Model.bears(self, thrust: F64, mx: F64, my: F64) -> Bool {
   patches = @patches()
   var strain = vec3(0.0, 0.0, 1e-6)
-  for tick in 1..=600 {
-    var x = vec3(0.0, 0.0, 0.0), y = vec3(0.0, 0.0, 0.0), z = vec3(0.0, 0.0, 0.0)
-    for patch in patches {
-      here = strain.dot(patch.at)
-      stress = if patch.is_steel { look_up(@steel, here.abs()) } else { look_up(@concrete, here) }
-      if stress == 0.0 { continue }
-      row = patch.at.scale(patch.area * stress / here.abs())
-      (x, y, z) = (x + row.scale(patch.at.x), y + row.scale(patch.at.y), z + row)
+  for step in 1..=50 {
+    load = vec3(my * 1e6, mx * 1e6, thrust * 1e3).scale(F64(step) / 50.0)
+    for _ in 0..2000 {
+      next = @tick(patches, strain, load)
+      creep = size_of(next - strain) / size_of(next)
+      strain = next
+      if not @survives(strain.z, strain.x, strain.y) { return false }
+      if creep < 5e-4 { break }
     }
-
-    // Cramer's rule.
-    load = vec3(my * 1e6, mx * 1e6, thrust * 1e3).scale(min(F64(tick) / 100.0, 1.0))
-    strain = vec3(load.dot(y.cross(z)), load.dot(z.cross(x)), load.dot(x.cross(y)))
-      .scale(1.0 / x.dot(y.cross(z)))
-    if not @survives(strain.z, strain.x, strain.y) { return false }
   }
 
   true
+}
+
+// About how much the section is strained.
+fn size_of(strain: Vec3<F64>) -> F64 { strain.z.abs() + 100.0 * strain.xy().length() }
+
+// The strain of an elastic section whose every patch has its stress over its strain as a modulus.
+fn Model.tick(self, patches: [Patch], strain: Vec3<F64>, load: Vec3<F64>) -> Vec3<F64> {
+  var x = vec3(0.0, 0.0, 0.0), y = vec3(0.0, 0.0, 0.0), z = vec3(0.0, 0.0, 0.0)
+  for patch in patches {
+    here = strain.dot(patch.at)
+    stress = if patch.is_steel { look_up(@steel, here.abs()) } else { look_up(@concrete, here) }
+    if stress == 0.0 { continue }
+    row = patch.at.scale(patch.area * stress / here.abs())
+    (x, y, z) = (x + row.scale(patch.at.x), y + row.scale(patch.at.y), z + row)
+  }
+
+  // Cramer's rule.
+  vec3(load.dot(y.cross(z)), load.dot(z.cross(x)), load.dot(x.cross(y)))
+    .scale(1.0 / x.dot(y.cross(z)))
 }
 
 fn Model.centroid(self) -> (F64, F64) {
