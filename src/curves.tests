@@ -1,4 +1,5 @@
 import ./capacity { rate }
+import ./layout { Layout }
 import ./materials { Concrete, Steel }
 import ./samples { channel_section, is_near, knots, rectangular_section }
 
@@ -26,22 +27,21 @@ test "each point of a moment curve uses all of the capacity" {
   thrust = each(-500.0, 0.0, 1000.0, 2500.0)
   points = moment_curve(section, thrust) else panic("the section can carry that thrust")
   expect points.size == 32
-
-  // At one point, the weakening concrete folds the limit surface. The curve is on the inner layer
-  // there and the share is measured to the outer one, so that point has 1% to spare.
-  others = points.filter(point => not is_at_capacity(section, thrust, point.x, point.y))
-  expect others.size == if thrust == 1000.0 { 1 } else { 0 }
-  for point in others {
-    rating = rate(section, Forces { thrust, mx: point.x, my: point.y })
-    expect rating.passes() and rating.share() is some(share) and is_near(share, 0.9905, 1e-4)
-  }
+  expect points.filter(point => not is_at_capacity(section, thrust, point.x, point.y)) == []
 }
 
 // Its concrete keeps `last_stress` of its 20 MPa at the end of the curve.
+fn weakening_concrete(last_stress: F64) -> Concrete {
+  Concrete(knots([(0.0, 0.0), (0.002, 20.0), (0.004, last_stress), (0.006, last_stress)]))
+}
+
 fn weakening_section(last_stress: F64) -> Section {
-  concrete =
-    Concrete(knots([(0.0, 0.0), (0.002, 20.0), (0.004, last_stress), (0.006, last_stress)]))
-  Section(samples.rectangular_layout(), 20, concrete, samples.plastic_steel())
+  Section(
+    samples.rectangular_layout(),
+    20,
+    weakening_concrete(last_stress),
+    samples.plastic_steel(),
+  )
 }
 
 fn shares(section: Section, thrust: F64, points: [Vec2<F64>]) -> List<F64> {
@@ -57,9 +57,20 @@ test "a moment curve for concrete that weakens doesn't go round overloads" {
 }
 
 test "there's no moment curve at a thrust that's an overload with any moment" {
-  section = weakening_section(4.0)
-  expect not rate(section, Forces { thrust: 2500.0, mx: 0.0, my: 0.0 }).passes()
-  expect moment_curve(section, 2500.0) fails NoBalance {}
+  // Evenly squeezed, this section would carry 4,076 kN. It gives way by bending long before that.
+  bars = samples.points([(135, 135), (165, 135), (165, 165), (135, 165)])
+  layout = Layout { outline: samples.rectangle(300, 300), bars, cover: 0 }
+  concrete = Concrete(knots([(0.0, 0.0), (0.002, 30.0), (0.005, 24.0)]), 0.005)
+  section = Section(layout, 25, concrete, Steel(knots([(0.0, 0.0), (0.005, 1000.0)])))
+  expect not rate(section, Forces { thrust: 4000.0, mx: 0.0, my: 0.0 }).passes()
+  expect moment_curve(section, 4000.0) fails NoBalance {}
+}
+
+test "the range of thrusts ends at the peaks, and not at weaker states after them, by hand" {
+  concrete = Concrete(weakening_concrete(4.0).curve.knots, 0.006)
+  steel = Steel(knots([(0.0, 0.0), (0.002, 400.0), (0.02, 600.0), (0.05, 450.0)]))
+  (least, greatest) = thrust_range(Section(samples.rectangular_layout(), 20, concrete, steel))
+  expect is_near(least, -753.982, 1e-3) and is_near(greatest, 3477.522, 1e-3)
 }
 
 test "a moment curve starts at the balanced point that was worked out by hand" {

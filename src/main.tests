@@ -568,3 +568,16 @@ test "the whole report for a column whose curves never fall" with scenarios {
     expect run_command("column.json") == CommandResult { exit_code: 0, stdout }
   })
 }
+
+test "concrete that falls to a fifth gets all three curves, which show its capacity"
+    with scenarios {
+  input =
+    rectangle("", "[20]", `[{"thrust": 3400}]`).replace("[0.0035, 20]", "[0.004, 4], [0.006, 4]")
+  with_tool(() => {
+    result = run_command("- --size 20 --thrust 2500", input: input)
+    expect from_heading(result, "N against Mx\n")[26].starts_with("0.0 3477.5 ")
+    expect from_heading(result, "N against My\n")[26].starts_with("0.0 3477.5 ")
+    lines = from_heading(result, "My against Mx at 2500.0 kN\n")
+    expect lines[23] == "-121.7 Mx kNm 121.7" and lines[0].starts_with("My kNm 66.1 ")
+  })
+}
