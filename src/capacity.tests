@@ -4,7 +4,8 @@ import ./geometry { Outline, Point }
 import ./layout { Layout }
 import ./materials { Concrete }
 import ./samples {
-  bilinear_concrete, channel_section, is_near, knots, plastic_steel, points, rectangular_section,
+  Weakening, bilinear_concrete, channel_section, is_near, knots, plastic_steel, points,
+  rectangular_section,
 }
 
 fn share(section: Section, thrust: F64, mx: F64, my: F64) -> F64 {
@@ -246,25 +247,6 @@ test "awkward sections and curves still balance" (thrust: Step, mx: Step, my: St
       expect share(section, F64(thrust) * 30.0, F64(mx), F64(my)) >= 0.0
     }
   }
-}
-
-// The channel, with curves that fall.
-type Weakening = gently | to_a_fifth | then_recovers | steel_dips | steel_necks
-
-fn Weakening.model(self) -> fiber_model.Model {
-  var model = fiber_model.channel()
-  match self {
-    :gently => {}
-    :to_a_fifth => model.concrete = [(0.0, 0.0), (0.002, 20.0), (0.004, 4.0), (0.006, 4.0)]
-    :then_recovers => {
-      model.concrete = [(0.0, 0.0), (0.002, 30.0), (0.003, 22.0), (0.009, 36.0)]
-      model.squash_strain = 0.009
-    }
-    :steel_dips => model.steel = [(0.0, 0.0), (0.0025, 500.0), (0.004, 450.0), (0.02, 600.0)]
-    :steel_necks => model.steel = [(0.0, 0.0), (0.002, 400.0), (0.005, 550.0), (0.05, 300.0)]
-  }
-
-  model
 }
 
 test "a model that's loaded slowly bears 99% of a capacity, and not 101%" (

@@ -11,9 +11,22 @@ pub type Axis = x | y
 
 pub data NoBalance {}
 
+// Whether the load is at the section's capacity: its share is from 99.99% to 100%, to one part in a
+// million.
+pub spec fn is_full(section: Section, load: Forces) -> Bool {
+  find_limit(section, load) is some(limit) and 0.9999 <= limit.share <= 1.000001
+}
+
 // Returns (moment, thrust) points with no moment about the other axis. They start at pure
 // compression, and include pure tension and pure bending each way.
 pub fn thrust_curve(section: Section, axis: Axis) -> List<Vec2<F64>> {
+  claim if succeeds and section.weakens() {
+    every point in result {
+      (mx, my) = if axis is :x { (point.x, 0.0) } else { (0.0, point.x) }
+      is_full(section, Forces { thrust: point.y, mx, my })
+    }
+  }
+
   // In meters. Any arm gives the same curve, but a typical one spreads the points well.
   arm = if axis is :x { section.size.y / 2000.0 } else { section.size.x / 2000.0 }
   trace_loop(angle => thrust_point(section, axis, angle.cos(), arm * angle.sin()), point => point)
@@ -57,7 +70,13 @@ pub spec fn is_within_capacity(section: Section, thrust: F64, point: Vec2<F64>) 
 // Returns (mx, my) points at one thrust, or none if that isn't inside `thrust_range`. The neutral
 // axis turns through a full circle.
 pub fn moment_curve(section: Section, thrust: F64) -> List<Vec2<F64>>? {
-  claim if succeeds and result is some(points) {
+  claim if succeeds and result is some(points) and section.weakens() {
+    every point in points {
+      is_full(section, Forces { thrust, mx: point.x, my: point.y })
+    }
+  }
+
+  claim if succeeds and result is some(points) and not section.weakens() {
     every point in points {
       any plane: Plane { gives_point(section, plane, thrust, point) }
     }

@@ -1,7 +1,7 @@
 import ./capacity { rate }
 import ./layout { Layout }
 import ./materials { Concrete, Steel }
-import ./samples { channel_section, is_near, knots, rectangular_section }
+import ./samples { Weakening, channel_section, is_near, knots, rectangular_section }
 
 fn is_at_capacity(section: Section, thrust: F64, mx: F64, my: F64) -> Bool {
   rate(section, Forces { thrust, mx, my }).share() is some(share) and is_near(share, 1.0, 1e-5)
@@ -97,4 +97,24 @@ test "a moment curve is found at any thrust within the range, even next to its e
   expect moment_curve(section, least + part * (greatest - least)) is some(points)
     and points.size == 32
   expect moment_curve(section, least) is none and moment_curve(section, greatest) is none
+}
+
+// An overload reads at least 100.1%, however slight it is.
+fn reads_100_percent(section: Section, thrust: F64, mx: F64, my: F64) -> Bool {
+  rate(section, Forces { thrust, mx, my }) is :carried(limit, _) and limit.share > 0.99999
+}
+
+test "where a curve falls, each point of all three curves reads 100.0% as a load case" {
+  set_time_limit(120s)
+  section = samples.channel_like(each(Weakening.all).model())
+  expect thrust_curve(section, :x).all(point => reads_100_percent(section, point.y, point.x, 0.0))
+  expect thrust_curve(section, :y).all(point => reads_100_percent(section, point.y, 0.0, point.x))
+  for thrust in [-300.0, 0.0, 1000.0, 2400.0] {
+    points = moment_curve(section, thrust) else panic("that thrust is in range")
+    expect points.size == 32
+    expect points.all(point => reads_100_percent(section, thrust, point.x, point.y))
+
+    // They go once round, counterclockwise, and so enclose an area.
+    expect List.filled_by(32, i => points[i].cross(points[(i + 1) % 32])).sum() > 1000.0
+  }
 }

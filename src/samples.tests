@@ -57,3 +57,22 @@ pub fn channel_like(model: fiber_model.Model) -> Section {
   concrete = Concrete(knots(model.concrete), model.squash_strain)
   Section(layout, 25, concrete, Steel(knots(model.steel)))
 }
+
+// The channel, with curves that fall.
+pub type Weakening = gently | to_a_fifth | then_recovers | steel_dips | steel_necks
+
+pub fn Weakening.model(self) -> fiber_model.Model {
+  var model = fiber_model.channel()
+  match self {
+    :gently => {}
+    :to_a_fifth => model.concrete = [(0.0, 0.0), (0.002, 20.0), (0.004, 4.0), (0.006, 4.0)]
+    :then_recovers => {
+      model.concrete = [(0.0, 0.0), (0.002, 30.0), (0.003, 22.0), (0.009, 36.0)]
+      model.squash_strain = 0.009
+    }
+    :steel_dips => model.steel = [(0.0, 0.0), (0.0025, 500.0), (0.004, 450.0), (0.02, 600.0)]
+    :steel_necks => model.steel = [(0.0, 0.0), (0.002, 400.0), (0.005, 550.0), (0.05, 300.0)]
+  }
+
+  model
+}
