@@ -237,6 +237,7 @@ test "a load passes anywhere short of its limit, and fails beyond it" (n: Step, 
 }
 
 test "awkward sections and curves still balance" (thrust: Step, mx: Step, my: Step) {
+  set_time_limit(120s)
   stress_block = knots([(0.0, 0.0), (0.00045, 0.0), (0.000451, 25.0), (0.003, 25.0)])
   brittle = knots([(0.0, 0.0), (0.002, 60.0), (0.0025, 6.0), (0.01, 6.0)])
   for curve in [stress_block, brittle] {

@@ -1,4 +1,4 @@
-// Capacity curves, which are closed slices through the section's limit surface.
+// Capacity curves, which are closed slices through the loads that a section can carry.
 import math { pi, tau }
 import vectors { Vec2, vec2, vec3 }
 import ./capacity { Limit, find_limit, tolerance }
@@ -29,25 +29,67 @@ pub fn thrust_curve(section: Section, axis: Axis) -> List<Vec2<F64>> {
 
   // In meters. Any arm gives the same curve, but a typical one spreads the points well.
   arm = if axis is :x { section.size.y / 2000.0 } else { section.size.x / 2000.0 }
-  trace_loop(angle => thrust_point(section, axis, angle.cos(), arm * angle.sin()), point => point)
-}
-
-// Where a thrust and a moment that grow together reach the limit.
-fn thrust_point(section: Section, axis: Axis, thrust: F64, moment: F64) -> Vec2<F64> {
-  load = match axis {
-    :x => Forces { thrust, mx: moment, my: 0.0 }
-    :y => Forces { thrust, mx: 0.0, my: moment }
+  points = trace_loop(
+    angle => thrust_point(section, axis, vec2(arm * angle.sin(), angle.cos())),
+    point => point,
+  )
+  if section.weakens() and not points.all(point => has_full_share(section, axis.load(point))) {
+    fail NoBalance {}
   }
 
-  limit = find_limit(section, load) else fail NoBalance {}
-  vec2(moment, thrust).scale(1.0 / limit.share)
+  points
 }
 
-// The thrusts at the limit when the section is evenly stretched, and evenly squeezed.
+fn Axis.load(self, point: Vec2<F64>) -> Forces {
+  match self {
+    :x => Forces { thrust: point.y, mx: point.x, my: 0.0 }
+    :y => Forces { thrust: point.y, mx: 0.0, my: point.x }
+  }
+}
+
+// Where a moment and a thrust that grow together reach the capacity.
+fn thrust_point(section: Section, axis: Axis, way: Vec2<F64>) -> Vec2<F64> {
+  limit = find_limit(section, axis.load(way)) else fail NoBalance {}
+  if not section.weakens() { return way.scale(1.0 / limit.share) }
+  drawn_out(
+    section,
+    vec2(0.0, 0.0),
+    way.scale(aimed_share / limit.share),
+    point => axis.load(point),
+  )
+}
+
+// A share that's over 1 by mere rounding would read 100.1%, so points are put just inside.
+const aimed_share = 1.0 - tolerance
+
+// Finds the capacity on the line from `start` along `way`, whose length is the first guess.
+fn drawn_out(
+  section: Section,
+  start: Vec2<F64>,
+  way: Vec2<F64>,
+  load_at: fn(Vec2<F64>) -> Forces,
+) -> Vec2<F64> {
+  var carried = start
+  _ = find_root(0.0, 1.0, 0.5, tolerance / 4.0, part => {
+    point = start + way.scale(part / (1.0 - part))
+    limit = find_limit(section, load_at(point)) else return 1.0
+    if limit.share <= 1.0 { carried = point }
+    (limit.share - aimed_share) / (limit.share + aimed_share)
+  })
+
+  carried
+}
+
+// `drawn_out` only proposes, as it also ends where the share jumps past 100%.
+fn has_full_share(section: Section, load: Forces) -> Bool {
+  claim if result { is_full(section, load) }
+
+  find_limit(section, load) is some(limit) and limit.share >= 0.9999 and not is_overload(limit)
+}
+
+// The most that the section carries when it's evenly stretched, and evenly squeezed.
 pub fn thrust_range(section: Section) -> (F64, F64) {
-  stretched = section.forces(section.limit_plane(vec3(0.0, 0.0, -1.0)))
-  squeezed = section.forces(section.limit_plane(vec3(0.0, 0.0, 1.0)))
-  (stretched.thrust, squeezed.thrust)
+  (section.strongest_even(-1.0).thrust, section.strongest_even(1.0).thrust)
 }
 
 // Whether the plane is at the section's limit, with the point's moments and that thrust. The thrust
@@ -67,8 +109,7 @@ pub spec fn is_within_capacity(section: Section, thrust: F64, point: Vec2<F64>) 
     and limit.share <= 1.000001
 }
 
-// Returns (mx, my) points at one thrust, or none if that isn't inside `thrust_range`. The neutral
-// axis turns through a full circle.
+// Returns (mx, my) points at one thrust, or none if that isn't inside `thrust_range`.
 pub fn moment_curve(section: Section, thrust: F64) -> List<Vec2<F64>>? {
   claim if succeeds and result is some(points) and section.weakens() {
     every point in points {
@@ -89,11 +130,14 @@ pub fn moment_curve(section: Section, thrust: F64) -> List<Vec2<F64>>? {
 
   (least, greatest) = thrust_range(section)
   if not (least < thrust < greatest) { return none }
+  if section.weakens() { return peak_curve(section, thrust) }
+
+  // The neutral axis turns through a full circle.
   planes =
     trace_loop(tilt => plane_at_thrust(section, thrust, tilt), plane => moments(section, plane))
 
-  // Where a material weakens, these planes may be on an outer layer of the limit surface. They're
-  // drawn in towards their middle, so that has to be within the capacity.
+  // Where the limit surface folds, these planes may be on an outer layer of it. They're drawn in
+  // towards their middle, so that has to be within the capacity.
   var middle = vec2(0.0, 0.0)
   for plane in planes {
     middle += moments(section, plane).scale(1.0 / F64(point_count))
@@ -107,6 +151,42 @@ pub fn moment_curve(section: Section, thrust: F64) -> List<Vec2<F64>>? {
   }
 
   points
+}
+
+// Where a curve falls, the strain limits may lie beyond the peaks. So each point is found by rating
+// loads, going out from the moments that an evenly strained section has in proportion to its
+// thrust.
+fn peak_curve(section: Section, thrust: F64) -> List<Vec2<F64>> {
+  claim if succeeds {
+    every point in result {
+      is_full(section, Forces { thrust, mx: point.x, my: point.y })
+    }
+  }
+
+  even = section.strongest_even(if thrust < 0.0 { -1.0 } else { 1.0 })
+  middle = vec2(even.mx, even.my).scale(thrust / even.thrust)
+  is_unloaded = moment_load(thrust, middle).is_zero()
+  if not is_unloaded and is_overload(limit_at(section, thrust, middle)) { fail NoBalance {} }
+
+  // Any moments would do, but typical ones spread the points well.
+  (least, greatest) = thrust_range(section)
+  typical = vec2(section.size.y, section.size.x).scale((greatest - least) / 8000.0)
+  points = trace_loop(
+    angle => {
+      way = vec2(angle.cos(), angle.sin()).times(typical)
+      drawn_out(section, middle, way, point => moment_load(thrust, point))
+    },
+    point => point,
+  )
+  if not points.all(point => has_full_share(section, moment_load(thrust, point))) {
+    fail NoBalance {}
+  }
+
+  points
+}
+
+fn moment_load(thrust: F64, point: Vec2<F64>) -> Forces {
+  Forces { thrust, mx: point.x, my: point.y }
 }
 
 // The searches only propose, as they also end at a jump past what's wanted.
@@ -124,7 +204,7 @@ fn checked_point(section: Section, thrust: F64, plane: Plane) -> Vec2<F64> {
 }
 
 fn limit_at(section: Section, thrust: F64, point: Vec2<F64>) -> Limit {
-  find_limit(section, Forces { thrust, mx: point.x, my: point.y }) else fail NoBalance {}
+  find_limit(section, moment_load(thrust, point)) else fail NoBalance {}
 }
 
 // A point's share is 1 only to within the searches' tolerances.

@@ -91,6 +91,7 @@ test "a moment curve is given up if a point doesn't balance its thrust" {
 }
 
 test "a moment curve is found at any thrust within the range, even next to its ends" {
+  set_time_limit(120s)
   section = if each(true, false) { channel_section() } else { rectangular_section() }
   (least, greatest) = thrust_range(section)
   part = each(1e-12, 1e-4, 0.1, 0.5, 0.9, 1.0 - 1e-4, 1.0 - 1e-12)

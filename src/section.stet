@@ -181,6 +181,21 @@ pub fn Section.limit_plane(self, strain: Vec3<F64>) -> Plane {
   @to_plane(strain.scale(1.0 / @limit_ratio(@to_plane(strain))))
 }
 
+// The forces at the greatest thrust of an even squeeze, if `sign` is 1, or of an even stretch, if
+// it's -1. That's at the limit, or else at a knot on the way there.
+pub fn Section.strongest_even(self, sign: F64) -> Forces {
+  limit = @limit_plane(vec3(0.0, 0.0, sign))
+  var strongest = @forces(limit)
+  if not @weakens() { return strongest }
+  for knot in @concrete.curve.knots + @steel.curve.knots {
+    if knot.strain >= limit.at_centroid.abs() { continue }
+    forces = @forces(@to_plane(vec3(0.0, 0.0, sign * knot.strain)))
+    if forces.thrust.abs() > strongest.thrust.abs() { strongest = forces }
+  }
+
+  strongest
+}
+
 pub fn Section.forces(self, plane: Plane) -> Forces {
   var total = @concrete_resultant(plane)
   for bar in @bars {
