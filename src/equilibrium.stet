@@ -1,5 +1,4 @@
 // Finds the strain that a section takes up under a load.
-import arrays
 import vectors { Vec3, vec3 }
 import ./roots { find_root }
 import ./section { Forces, Plane, Section }
@@ -156,8 +155,9 @@ fn Flexibility.identity() -> Flexibility {
 // Gives way only to the frame's sides, and so does any estimate that's learned from it.
 fn Flexibility.sideways(frame: Frame, scale: F64) -> Flexibility {
   (a, b) = frame.sides
-  rows = [a.scale(a.x) + b.scale(b.x), a.scale(a.y) + b.scale(b.y), a.scale(a.z) + b.scale(b.z)]
-  Flexibility { rows: arrays.map(rows, row => row.scale(scale)) }
+  (x, y, z) =
+    (a.scale(a.x) + b.scale(b.x), a.scale(a.y) + b.scale(b.y), a.scale(a.z) + b.scale(b.z))
+  Flexibility { rows: [x.scale(scale), y.scale(scale), z.scale(scale)] }
 }
 
 fn Flexibility.times(self, force: Vec3<F64>) -> Vec3<F64> {
