@@ -1,25 +1,25 @@
 # Notes
 
 ## Open questions about the spec
-Both arise only where a material's curve falls.
-
-- **Does a balance count if it's unstable?** No. With bars near the middle, an evenly squeezed section can give way by bending while an even strain would still carry more. The slightest eccentricity would set that off, so the bent section's peak is the capacity, and it's lower than a hand calculation with even strain. The alternative would give a turned drawing another share.
-- **Which way does a section go if it has a choice?** It's nudged to eight sides, and the weakest outcome counts. Those can miss a way through a dip, chiefly when several bars drop at once under a nearly central load. Then a turned drawing can get another share: in about one of 20,000 trials with harsh curves, by up to 10%. With all bars in one line and concrete on a level stretch, rounding the positions can also move a share by a few percent. The alternative for the first is to end the capacity at any such fork, which would discount dips that the section recovers from.
+None.
 
 ## Rules that must always hold
-1. A bar size is recommended only if every load case passes with it, and no lighter listed size would do.
-2. A load case passes only if the section really carries it, and all of the way up from nothing: the forces balance, and no material is strained past the end of its curve.
+1. A bar size is recommended only if every load case passes with it, and no lighter listed size would do. With a member, a case passes only if it doesn't buckle and every one of its checks passes.
+2. A load case passes only if the section really carries it, and all of the way up from nothing: the forces balance, and no material is strained past the end of its curve. With a member, that goes for each check's design load.
 3. Concrete never carries tension.
 4. Bars that overlap or lack cover by more than 0.002 mm are refused by number. A bar that I placed with the required cover and clear of the others is never refused.
 5. The results list every load case once, in the order that I gave them.
 6. The answer doesn't depend on where I drew the section, or which way round I listed its corners.
-7. Turning or mirroring a drawing together with its loads changes no share, beyond rounding.
+7. Turning or mirroring a drawing together with its loads changes no share, beyond rounding and the limit of eight nudges below. With a member, that goes for mirroring and quarter turns, if the factors, lengths and eccentricities go with the drawing.
+8. Adding a member never lowers a case's share, and never makes a failing case pass.
 
 ## Other rules
 - The thrust and both moments grow together, and the share is the load divided by the capacity in that direction.
 - The capacity is the most that the section carries as the load grows from nothing, up to the first strain limit that it meets. A peak before that limit is the capacity, unless the section recovers from the dip and carries more within the limits. A weaker state after the peak never counts. Of level peaks, the first gives the axis.
+- An unstable balance doesn't count. With bars near the middle and a curve that falls, an evenly squeezed section can give way by bending while an even strain would still carry more. The bent section's peak is then the capacity.
+- Where a section has several ways through a dip, it's nudged to eight sides, and the weakest outcome counts. Eight are enough, though they can miss a way.
 - A strain limit is met when the concrete or a bar reaches the last strain on its curve, or a wholly squeezed section reaches the concrete's squash strain.
-- No design code is built in: there are no safety factors, minimum eccentricity, slenderness effects, steel ratios or clear spacing.
+- No design code is built in: there are no safety factors, steel ratios or clear spacing. Slenderness and least eccentricity count only with a member.
 - All bars have one size. A misplaced bar refuses only the sizes at which it doesn't fit.
 - Bars may touch, and may have exactly the required cover. A refused bar is listed once, with its first fault: outside, then cover, then overlap.
 - A bar's area is that of its circle. Its steel acts at its center, and the concrete that it displaces is deducted over the whole circle.
@@ -29,7 +29,16 @@ Both arise only where a material's curve falls.
 - An outline may repeat its first corner at the end. One that crosses or touches itself is refused.
 - A file needs a bar, a size and a load case. An unknown field is refused, and so is tension in the concrete's curve.
 - A share is rounded to the nearest 0.1%, but an overload reads at least 100.1%. Passing is decided before rounding.
-- If no size passes, the curves and cases are shown for the size whose worst share is least.
+- If no size passes, the curves and cases are shown for the size whose worst case is least bad.
 - The moment curve is at the worst case's thrust by default. Where no material's curve falls, a point of it that would be rated as an overload is drawn in towards the curve's middle, until it's at its limit. Where one falls, each point of all three curves would read 100.0% as a load case.
 - There's no moment curve beyond the most thrust that an evenly stretched or squeezed section carries. With uneven bars, a bent section can carry a little more, so a case can pass at a thrust that has no curve.
 - If a point of a curve can't be balanced, that curve is left out and the report says so. So is a moment curve whose middle is an overload, or one with a point whose share jumps past 100% as it's drawn in or out. The load cases and the exit code don't depend on the curves.
+
+## With a member
+- A member needs all four of its fields. Lengths and eccentricities run from 0 to 100,000 mm, the concrete's modulus from 1 to 1,000,000 MPa, and the steel's from 0. `cmx` and `cmy` run from 0 to 1, and are refused without a member.
+- Each size's stiffness is about the outline's centroid, and takes the concrete over the whole outline, with nothing deducted for the bars. The two axes bow together, so an L can buckle diagonally.
+- A case at or above the buckling thrust buckles, and fails. It has no check, design moments, axis or X.
+- Any other case is checked at `end`, `middle`, `min +Mx`, `min -Mx`, `min +My` and `min -My`, in that order. A thrust of zero or less gets only `end`. A `min` check applies only if the thrust times the eccentricity exceeds the size of the factored moment that it replaces.
+- The highest share governs, and `no balance` is highest. A later check takes over only if it's higher by more than one part in 100,000, or fails where the earlier passes.
+- For the worst case and the nearest miss, buckling is worse than any share or `no balance`, and ranks by the thrust divided by the buckling thrust.
+- The curves stay the section's, and X marks the worst case's design moments.
