@@ -153,6 +153,19 @@ fn Model.tick(self, patches: [Patch], strain: Vec3<F64>, load: Vec3<F64>) -> Vec
     .scale(1.0 / x.dot(y.cross(z)))
 }
 
+// The moments in kNm that bend an elastic column to the curvatures a and b, which are per meter.
+pub fn Model.elastic_moments(self, concrete: F64, steel: F64, a: F64, b: F64) -> (F64, F64) {
+  var mx = 0.0, my = 0.0
+  for patch in @patches() {
+    if patch.area < 0.0 { continue }  // The concrete counts over the whole outline.
+    modulus = if patch.is_steel { steel } else { concrete }
+    force = patch.area * modulus * (a * patch.at.y + b * patch.at.x) / 1e3
+    (mx, my) = (mx + force * patch.at.y / 1e6, my + force * patch.at.x / 1e6)
+  }
+
+  (mx, my)
+}
+
 fn Model.centroid(self) -> (F64, F64) {
   var area = 0, x = 0, y = 0
   for (left, bottom, right, top) in @blocks {

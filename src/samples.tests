@@ -3,6 +3,7 @@ import ./fiber_model
 import ./geometry { Outline, Point }
 import ./layout { Layout }
 import ./materials { Concrete, Knot, Steel }
+import ./member { Length, Member }
 import ./section { Section }
 
 pub const example: Str = embed "../examples/column.json"
@@ -45,6 +46,16 @@ pub fn rectangular_layout() -> Layout {
 
 pub fn rectangular_section() -> Section {
   Section(rectangular_layout(), 20, bilinear_concrete(), plastic_steel())
+}
+
+// Its least eccentricity is 20 mm each way.
+pub fn member(length_x: Length, length_y: Length) -> Member {
+  Member {
+    lengths: (length_x, length_y),
+    eccentricities: (20.0, 20.0),
+    concrete_modulus: 6000.0,
+    steel_modulus: 200_000.0,
+  }
 }
 
 // The section that the fiber model's `channel` describes.

@@ -72,6 +72,30 @@ pub fn Section.new(
   }
 }
 
+// In kNm². `xx` resists Mx, `yy` resists My, and `xy` couples the two.
+pub data Stiffness { xx: F64, yy: F64, xy: F64 }
+
+// The elastic stiffness in bending, for moduli in MPa. The concrete's is over the whole outline,
+// with nothing deducted for the bars.
+pub fn Section.stiffness(self, concrete_modulus: F64, steel_modulus: F64) -> Stiffness {
+  // Each edge makes a triangle with the centroid.
+  var in_concrete = vec3(0.0, 0.0, 0.0), from = @corners[@corners.size - 1]
+  for to in @corners {
+    in_concrete += (squares(from) + squares(to) + squares(from + to)).scale(from.cross(to) / 24.0)
+    from = to
+  }
+
+  var in_bars = vec3(0.0, 0.0, 0.0)
+  for bar in @bars { in_bars += squares(bar).scale(@bar_area) }
+  total = in_concrete.scale(concrete_modulus / 1e9) + in_bars.scale(steel_modulus / 1e9)
+  Stiffness { xx: total.x, yy: total.y, xy: total.z }
+}
+
+// y², x² and xy, which go with a Stiffness's xx, yy and xy.
+fn squares(point: Vec2<F64>) -> Vec3<F64> {
+  vec3(point.y * point.y, point.x * point.x, point.x * point.y)
+}
+
 // The least and the greatest strain in the concrete.
 pub fn Section.strain_range(self, plane: Plane) -> (F64, F64) {
   claim result.1.is_nan() or every corner in @corners { plane.strain(corner) <= result.1 }
