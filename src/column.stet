@@ -5,7 +5,10 @@ import ./layout { Cover, Diameter, Layout, Millimeters }
 import ./materials { Concrete, Knot, Steel, Strain, Stress }
 import ./section { Forces, Section }
 
-pub data LoadCase { name: Text, load: Forces }
+pub type Factor = F64 where 0.0 <= it <= 1.0, "must be from 0 to 1"
+
+// `cmx` and `cmy` turn the load's moments, which are at the column's end, into mid-height ones.
+pub data LoadCase { name: Text, load: Forces, cmx: Factor = 1.0, cmy: Factor = 1.0 }
 
 pub data Column {
   layout: Layout,
