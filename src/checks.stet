@@ -20,6 +20,10 @@ pub data Checked { check: Check, load: Forces, rating: Rating }
 // governs.
 pub type Finding = buckles(ratio: F64) | checked(Checked)
 
+pub fn Finding.governing(self) -> Checked? {
+  if self is :checked(governing) { governing } else { none }
+}
+
 pub fn Finding.passes(self) -> Bool { self is :checked(governing) and governing.rating.passes() }
 
 // Without a strut, a case gets only `end`.

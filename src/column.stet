@@ -3,6 +3,7 @@ import json { Json }
 import ./geometry { Coordinate, Outline, OutlineProblem, Point }
 import ./layout { Cover, Diameter, Layout, Millimeters }
 import ./materials { Concrete, Knot, Steel, Strain, Stress }
+import ./member { Member, Strut }
 import ./section { Forces, Section }
 
 pub type Factor = F64 where 0.0 <= it <= 1.0, "must be from 0 to 1"
@@ -16,11 +17,14 @@ pub data Column {
   concrete: Concrete,
   steel: Steel,
   cases: List<LoadCase>,
+  member: Member? = none,
 }
 
 pub fn Column.section(self, diameter: Diameter) -> Section {
   Section(@layout, diameter, @concrete, @steel)
 }
+
+pub fn Column.strut(self, diameter: Diameter) -> Strut? { Strut(try @member, @section(diameter)) }
 
 pub data InvalidColumn { message: Text }
 

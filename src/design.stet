@@ -1,11 +1,11 @@
 // Tries each listed bar size on every load case, and picks the lightest that passes.
 import parallel
-import ./capacity { Rating, rate }
+import ./checks { Finding, assess }
 import ./column { Column }
 import ./layout { Diameter, Misfit }
 
-// A size that's rated has a rating for each of the column's load cases, in their order.
-pub type Outcome = refused(List<Misfit>) | rated(List<Rating>)
+// A size that's rated has a finding for each of the column's load cases, in their order.
+pub type Outcome = refused(List<Misfit>) | rated(List<Finding>)
 pub data Trial { diameter: Diameter, outcome: Outcome }
 
 // There's a trial for each listed size, in the list's order.
@@ -16,7 +16,7 @@ spec fn all_bars_fit(column: Column, diameter: Diameter) -> Bool {
 }
 
 pub fn Trial.passes(self) -> Bool {
-  @outcome is :rated(ratings) and ratings.all(rating => rating.passes())
+  @outcome is :rated(findings) and findings.all(finding => finding.passes())
 }
 
 fn try_size(column: Column, diameter: Diameter) -> Trial {
@@ -25,16 +25,17 @@ fn try_size(column: Column, diameter: Diameter) -> Trial {
   claim if result.outcome is :refused(misfits) { misfits == column.layout.misfits(diameter) }
 
   // The results keep the load cases in their order.
-  claim if result.outcome is :rated(ratings) {
-    ratings.size == column.cases.size and every i, case in column.cases {
-      identical(ratings[i], rate(column.section(diameter), case.load))
+  claim if result.outcome is :rated(findings) {
+    findings.size == column.cases.size and every i, case in column.cases {
+      identical(findings[i], assess(column.section(diameter), column.strut(diameter), case))
     }
   }
 
   misfits = column.layout.misfits(diameter)
   if not misfits.is_empty() { return Trial { diameter, outcome: :refused(misfits) } }
-  section = column.section(diameter)
-  Trial { diameter, outcome: :rated(parallel.map(column.cases, case => rate(section, case.load))) }
+  (section, strut) = (column.section(diameter), column.strut(diameter))
+  findings = parallel.map(column.cases, case => assess(section, strut, case))
+  Trial { diameter, outcome: :rated(findings) }
 }
 
 // More steel can move the section's center of strength and so make a case worse. That's why every
@@ -45,15 +46,16 @@ pub fn design(column: Column) -> Design {
 
   // The recommended size is listed, its bars fit, and it passes every load case.
   claim if result.recommended is some(size) {
-    column.bar_sizes.has(size)
-      and all_bars_fit(column, size)
-      and every case in column.cases { rate(column.section(size), case.load).passes() }
+    column.bar_sizes.has(size) and all_bars_fit(column, size) and every case in column.cases {
+      assess(column.section(size), column.strut(size), case).passes()
+    }
   }
 
   // If any size would do, the recommended one is no heavier.
   claim every size in column.bar_sizes {
-    if all_bars_fit(column, size)
-        and every case in column.cases { rate(column.section(size), case.load).passes() } {
+    if all_bars_fit(column, size) and every case in column.cases {
+      assess(column.section(size), column.strut(size), case).passes()
+    } {
       result.recommended is some(recommended) and recommended <= size
     }
   }
@@ -63,19 +65,17 @@ pub fn design(column: Column) -> Design {
   Design { trials, recommended: passing.min() }
 }
 
-// The position of the case that uses the most capacity. One with no balance counts as the worst.
-pub fn governing_case(ratings: [Rating]) -> Size {
-  ratings.find_max_by(severity) else panic("a column has a load case")
+// The position of the worst case, or of the first of several that are as bad.
+pub fn governing_case(findings: [Finding]) -> Size {
+  findings.find_max_by(finding => finding.severity()) else panic("a column has a load case")
 }
-
-fn severity(rating: Rating) -> F64 { rating.share() else F64.infinity() }
 
 // The size that comes nearest to passing, of those whose bars fit.
 pub fn Design.nearest_miss(self) -> Diameter? {
-  worst_shares = @trials.filter_map(trial => match trial.outcome {
-    :rated(ratings) => some((trial.diameter, severity(ratings[governing_case(ratings)])))
+  worst_cases = @trials.filter_map(trial => match trial.outcome {
+    :rated(findings) => some((trial.diameter, findings[governing_case(findings)].severity()))
     :refused(_) => none
   })
 
-  worst_shares.min_by(((_, share)) => share)?.0
+  worst_cases.min_by(((_, severity)) => severity)?.0
 }

@@ -1,5 +1,5 @@
 import ./column { LoadCase }
-import ./samples { bilinear_concrete, is_near, plastic_steel, rectangular_layout }
+import ./samples { bilinear_concrete, finding, is_near, plastic_steel, rectangular_layout }
 import ./section { Forces }
 
 // Its four bars pull 1.5708 kN for each mm² of diameter squared, and fit up to 40 mm.
@@ -39,9 +39,22 @@ test "the nearest miss is judged by each size's worst case" {
 }
 
 test "a case with no balance fails its size, and governs" {
-  ratings: List<Rating> = [:unloaded, :unbalanced, :unloaded]
-  expect governing_case(ratings) == 1
-  expect not Trial { diameter: 20, outcome: :rated(ratings) }.passes()
+  findings: List<Finding> = [finding(:unloaded), finding(:unbalanced), finding(:unloaded)]
+  expect governing_case(findings) == 1
+  expect not Trial { diameter: 20, outcome: :rated(findings) }.passes()
+}
+
+test "buckling is worse than no balance, and ranks by the thrust over the buckling thrust" {
+  expect governing_case([finding(:unbalanced), :buckles(1.0), finding(:unbalanced)]) == 1
+  expect governing_case([:buckles(1.1), :buckles(1.3), :buckles(1.3), :buckles(1.2)]) == 1
+
+  var trials: List<Trial> = [
+    Trial { diameter: 12, outcome: :rated([:buckles(1.0), :buckles(1.3)]) },
+    Trial { diameter: 16, outcome: :rated([:buckles(1.1), :buckles(1.2)]) },
+  ]
+  expect Design { trials, recommended: none }.nearest_miss() == 16
+  trials.push(Trial { diameter: 20, outcome: :rated([finding(:unbalanced), finding(:unloaded)]) })
+  expect Design { trials, recommended: none }.nearest_miss() == 20
 }
 
 table BarSize | diameter: Int {
@@ -61,10 +74,10 @@ test "a tie's design matches a hand calculation" (sizes: Set<BarSize>, pulls: Pu
   expect result.recommended == enough.min().map(diameter => Diameter(diameter))
 
   for i, diameter in diameters {
-    :rated(ratings) = result.trials[i].outcome else continue
+    :rated(findings) = result.trials[i].outcome else continue
     for case, pull in pulls {
       expected = F64(pull) / (1.5707963268 * F64(diameter * diameter))
-      expect ratings[case].share() is some(share) and is_near(share, expected)
+      expect findings[case].governing()?.rating.share() is some(share) and is_near(share, expected)
     }
   }
 }

@@ -1,7 +1,7 @@
 // Writes a design as text for the terminal.
 import unicode
 import vectors { Vec2, vec2 }
-import ./capacity { Rating }
+import ./checks { Finding }
 import ./column { Column, LoadCase }
 import ./curves { Axis }
 import ./design { Design, Trial, governing_case }
@@ -13,17 +13,18 @@ import ./section { Forces, Plane, Section }
 // else at the worst case's.
 pub fn write(column: Column, design: Design, shown: Trial?, thrust: F64?) -> Text {
   var parts: List<Text> = [describe_section(column)]
-  if shown is some(trial) and trial.outcome is :rated(ratings) {
+  if shown is some(trial) and trial.outcome is :rated(findings) {
     section = column.section(trial.diameter)
     bars = "{mm(trial.diameter)} bars"
     for axis in Axis.all {
       parts.push("Capacity with {bars}: {thrust_figure(section, axis)}")
     }
 
-    worst = governing_case(ratings)
-    moments = moment_figure(section, thrust, worst + 1, column.cases[worst].load)
+    worst = governing_case(findings)
+    drawn_at = thrust else column.cases[worst].load.thrust
+    moments = moment_figure(section, drawn_at, worst + 1, findings[worst].governing()?.load)
     parts.push("Capacity with {bars}: {moments}")
-    parts.push("Load cases with {bars}\n" + case_table(column, section, ratings))
+    parts.push("Load cases with {bars}\n" + case_table(column, section, findings))
   }
 
   parts.push("Bar sizes\n" + size_table(column, design))
@@ -56,8 +57,8 @@ fn thrust_figure(section: Section, axis: Axis) -> Text {
   heading + figure("M{axis.name} kNm", "N kN", points, none)
 }
 
-fn moment_figure(section: Section, chosen_thrust: F64?, case_number: Int, load: Forces) -> Text {
-  thrust = chosen_thrust else load.thrust
+// A case's design load is marked if it has one, and if that's at the curve's thrust.
+fn moment_figure(section: Section, thrust: F64, case_number: Int, design_load: Forces?) -> Text {
   heading = "My against Mx at {fixed(thrust)} kN"
   curve = curves.moment_curve(section, thrust) catch curves.NoBalance {} {
     return "{heading}\n{no_curve}"
@@ -68,12 +69,12 @@ fn moment_figure(section: Section, chosen_thrust: F64?, case_number: Int, load: 
     return "{heading}\nThere's a curve only between {fixed(least)} and {fixed(greatest)} kN.\n"
   }
 
-  if thrust != load.thrust {
-    return "{heading}\n" + figure("Mx kNm", "My kNm", points, none)
+  if design_load is some(load) and load.thrust == thrust {
+    return "{heading}, with case {case_number} as X\n"
+      + figure("Mx kNm", "My kNm", points, vec2(load.mx, load.my))
   }
 
-  "{heading}, with case {case_number} as X\n"
-    + figure("Mx kNm", "My kNm", points, vec2(load.mx, load.my))
+  "{heading}\n" + figure("Mx kNm", "My kNm", points, none)
 }
 
 const plot_width = 65
@@ -102,44 +103,64 @@ fn point_table(across: Str, up: Str, points: [Vec2<F64>]) -> Text {
   unicode.format_table(rows, rows[0].map(_ => unicode.Align.right))
 }
 
-fn case_table(column: Column, section: Section, ratings: [Rating]) -> Text {
-  heading: List<Text> = [
-    "#", "Case", "Thrust kN", "Mx kNm", "My kNm", "Share", "Result", "Axis angle", "Depth mm",
-  ]
-  unicode.format_table([heading] + case_rows(column.cases, ratings, section), [
-    :right,
-    :left,
-    :right,
-    :right,
-    :right,
-    :right,
-    :left,
-    :right,
-    :right,
-  ])
+fn case_table(column: Column, section: Section, findings: [Finding]) -> Text {
+  var heading: List<Text> = ["#", "Case", "Thrust kN", "Mx kNm", "My kNm"]
+  if column.member is not none { heading.append(["Check", "Design Mx", "Design My"]) }
+  heading.append(["Share", "Result", "Axis angle", "Depth mm"])
+  aligned_table(heading, case_rows(column.cases, findings, section, column.member is not none))
 }
 
-fn case_rows(cases: [LoadCase], ratings: [Rating], section: Section) -> List<List<Text>> {
-  require ratings.size == cases.size
+// Words are aligned left, and figures right.
+fn aligned_table(heading: List<Text>, rows: List<List<Text>>) -> Text {
+  alignments = heading.map(title => {
+    if title is "Case" | "Check" | "Result" { unicode.Align.left } else { unicode.Align.right }
+  })
+
+  unicode.format_table([heading] + rows, alignments)
+}
+
+fn case_rows(
+  cases: [LoadCase],
+  findings: [Finding],
+  section: Section,
+  has_member: Bool,
+) -> List<List<Text>> {
+  require findings.size == cases.size
 
   // Each case has one row, in the order given, with its own number, name and result.
   claim result.size == cases.size
   claim every i, row in result {
-    row.size >= 7
+    result_at = if has_member { 9 } else { 6 }
+    row.size > result_at
       and row[0] == "{i + 1}"
       and row[1] == cases[i].name
-      and row[6] == if ratings[i].passes() { "passes" } else { "FAILS" }
+      and row[result_at] == if findings[i].passes() { "passes" } else { "FAILS" }
   }
 
-  List.filled_by(cases.size, i => case_row(i + 1, cases[i], ratings[i], section))
+  List.filled_by(cases.size, i => case_row(i + 1, cases[i], findings[i], section, has_member))
 }
 
-fn case_row(number: Int, case: LoadCase, rating: Rating, section: Section) -> List<Text> {
+fn case_row(
+  number: Int,
+  case: LoadCase,
+  finding: Finding,
+  section: Section,
+  has_member: Bool,
+) -> List<Text> {
   var row: List<Text> = ["{number}", case.name]
   row.append([fixed(case.load.thrust), fixed(case.load.mx), fixed(case.load.my)])
-  row.append([share(rating), pass_or_fail(rating.passes())])
-  if rating.limit() is some(limit) { row.append(neutral_axis(section, limit.plane)) }
+  if has_member { row.append(governing_check(finding)) }
+  row.append([share(finding), pass_or_fail(finding.passes())])
+  if finding.governing()?.rating.limit() is some(limit) {
+    row.append(neutral_axis(section, limit.plane))
+  }
+
   row
+}
+
+fn governing_check(finding: Finding) -> List<Text> {
+  governing = finding.governing() else return ["", "", ""]
+  [governing.check.label, fixed(governing.load.mx), fixed(governing.load.my)]
 }
 
 // The axis's angle from x, with the squeezed side on its left, and the depth of that side.
@@ -152,24 +173,31 @@ fn neutral_axis(section: Section, plane: Plane) -> List<Text> {
 }
 
 fn size_table(column: Column, design: Design) -> Text {
-  var rows: List<List<Text>> = [["Size", "Steel mm²", "Steel", "Worst case", "Share", "Result"]]
+  var heading: List<Text> = ["Size", "Steel mm²", "Steel"], rows = List<List<Text>>()
+  if column.member is not none { heading.push("Buckling kN") }
+  heading.append(["Worst case", "Share", "Result"])
   for trial in design.trials {
     section = column.section(trial.diameter)
     steel = section.bar_area * F64(column.layout.bars.size)
     var row: List<Text> = [mm(trial.diameter), steel.to_fixed(0)]
     row.push("{(100.0 * steel / section.area).to_fixed(2)}%")
+    if column.strut(trial.diameter) is some(strut) {
+      buckling = strut.buckling_thrust.map(fixed) else "none"
+      row.push(if trial.outcome is :refused(_) { "" } else { buckling })
+    }
+
     match trial.outcome {
       :refused(_) => row.append(["", "", "refused"])
-      :rated(ratings) => {
-        worst = governing_case(ratings)
-        row.append(["{worst + 1}", share(ratings[worst]), pass_or_fail(trial.passes())])
+      :rated(findings) => {
+        worst = governing_case(findings)
+        row.append(["{worst + 1}", share(findings[worst]), pass_or_fail(trial.passes())])
       }
     }
 
     rows.push(row)
   }
 
-  unicode.format_table(rows, [:right, :right, :right, :right, :right, :left])
+  aligned_table(heading, rows)
 }
 
 fn describe_misfit(misfit: Misfit, cover: Millimeters) -> Text {
@@ -187,7 +215,8 @@ fn verdict(design: Design) -> Text {
 }
 
 // An overload is never rounded down to 100.0%.
-fn share(rating: Rating) -> Text {
+fn share(finding: Finding) -> Text {
+  rating = finding.governing()?.rating else return "buckles"
   percent = 100.0 * (rating.share() else return "no balance")
   "{fixed(if rating.passes() { percent } else { max(percent, 100.1) })}%"
 }

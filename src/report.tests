@@ -1,5 +1,6 @@
+import ./capacity
 import ./column
-import ./samples { example }
+import ./samples { example, finding }
 
 fn squeezed_lines(text: Str) -> List<Text> {
   text.lines().map(line => line.words().list().join(" "))
@@ -30,14 +31,37 @@ test "each table has its own curve's points, for the size that's shown" {
 test "a load is marked with its Mx across and its My up" {
   // This load is beyond the curve both ways, so it's the plot's bottom right corner.
   load = Forces { thrust: 1000.0, mx: 900.0, my: -700.0 }
-  lines = squeezed_lines(moment_figure(samples.rectangular_section(), none, 1, load))
+  lines = squeezed_lines(moment_figure(samples.rectangular_section(), 1000.0, 1, load))
   expect lines[23] == "-700.0 | X" and lines[24].ends_with(" Mx kNm 900.0")
 }
 
 test "a case with no balance is printed as failing, and so is its size" {
   given = column.parse(example)
-  trial = Trial { diameter: 25, outcome: :rated([:unloaded, :unbalanced, :unloaded, :unloaded]) }
+  findings = [capacity.Rating.unloaded, :unbalanced, :unloaded, :unloaded].map(finding)
+  trial = Trial { diameter: 25, outcome: :rated(findings) }
   lines = squeezed_lines(write(given, Design { trials: [trial], recommended: none }, trial, none))
   expect lines.has("2 wind north 2400.0 520.0 80.0 no balance FAILS")
   expect lines.has("25 mm 3927 1.64% 2 no balance FAILS")
+}
+
+// The example's report with a member of those lengths, for its 25 mm bars.
+fn report_with_member(length: F64, thrust: F64?) -> List<Text> {
+  given = Column { ..column.parse(example), member: samples.member(length, 0.75 * length) }
+  designed = design.design(given)
+  squeezed_lines(write(given, designed, designed.trials[2], thrust))
+}
+
+test "with a member, the tables show the governing check and the buckling thrust" {
+  lines = report_with_member(6000.0, none)
+  expect lines.has("4 uplift -450.0 120.0 0.0 end 120.0 0.0 53.7% passes 0.0° 51.1")
+  expect lines.has("25 mm 3927 1.64% 15311.1 3 105.3% FAILS")
+  expect lines.has("40 mm 10053 4.19% refused")
+  expect report_with_member(0.0, none).has("25 mm 3927 1.64% none 3 93.3% passes")
+}
+
+test "a case that buckles has no check, and no X at any thrust" {
+  lines = report_with_member(12_000.0, each(none, some(4200.0)))
+  expect lines.has("1 gravity 4200.0 90.0 60.0 buckles FAILS")
+  expect lines.has("Capacity with 25 mm bars: My against Mx at 4200.0 kN")
+  expect not lines.any(line => line.has('X'))
 }

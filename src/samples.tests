@@ -1,10 +1,12 @@
 // Sample inputs and helpers that several modules' tests share.
+import ./capacity { Rating }
+import ./checks { Checked, Finding }
 import ./fiber_model
 import ./geometry { Outline, Point }
 import ./layout { Layout }
 import ./materials { Concrete, Knot, Steel }
 import ./member { Length, Member }
-import ./section { Section }
+import ./section { Forces, Section }
 
 pub const example: Str = embed "../examples/column.json"
 
@@ -56,6 +58,11 @@ pub fn member(length_x: Length, length_y: Length) -> Member {
     concrete_modulus: 6000.0,
     steel_modulus: 200_000.0,
   }
+}
+
+// A finding with that rating, for tests that don't look at its load.
+pub fn finding(rating: Rating) -> Finding {
+  :checked(Checked { check: :end, load: Forces { thrust: 0.0, mx: 0.0, my: 0.0 }, rating })
 }
 
 // The section that the fiber model's `channel` describes.
