@@ -31,7 +31,16 @@ pub data InvalidColumn { message: Text }
 type Position = F64 where -100_000.0 <= it <= 100_000.0, "must be within 100,000 mm of 0"
 pub type Load = F64 where -1e12 <= it <= 1e12, "must be within 1e12 of 0"
 
-data FileCase { name: Text = "", thrust: Load = 0.0, mx: Load = 0.0, my: Load = 0.0 }
+data FileCase {
+  name: Text = "",
+  thrust: Load = 0.0,
+  mx: Load = 0.0,
+  my: Load = 0.0,
+  cmx: Factor? = none,
+  cmy: Factor? = none,
+}
+
+FileCase is Json { null_is_none = false }
 
 data File is Json {
   outline: List<(Position, Position)>,
@@ -42,6 +51,7 @@ data File is Json {
   squash_strain: Strain? = none,
   steel: List<(Strain, Stress)>,
   loads: List<FileCase>,
+  member: Member? = none,
 }
 
 pub fn parse(source: [u8]) -> Column {
@@ -50,6 +60,12 @@ pub fn parse(source: [u8]) -> Column {
   if file.bars.is_empty() { fail invalid("bars", "at least one bar is needed") }
   if file.bar_sizes.is_empty() { fail invalid("bar_sizes", "at least one size is needed") }
   if file.loads.is_empty() { fail invalid("loads", "at least one load case is needed") }
+  if file.member is none {
+    for i, case in file.loads {
+      if case.cmx is not none { fail invalid("loads[{i}].cmx", "needs a member") }
+      if case.cmy is not none { fail invalid("loads[{i}].cmy", "needs a member") }
+    }
+  }
 
   outline = Outline(to_points(file.outline)) catch e { fail invalid("outline", describe(e)) }
   concrete = Concrete(to_knots(file.concrete), file.squash_strain) catch e {
@@ -65,7 +81,10 @@ pub fn parse(source: [u8]) -> Column {
     cases: file.loads.map(case => LoadCase {
       name: case.name,
       load: Forces { thrust: case.thrust, mx: case.mx, my: case.my },
+      cmx: case.cmx else 1.0,
+      cmy: case.cmy else 1.0,
     }),
+    member: file.member,
   }
 }
 

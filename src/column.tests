@@ -1,8 +1,8 @@
 import math { pi, tau }
-import ./samples { example, point }
+import ./samples { example, point, slender_example }
 
-fn refusal(from: Str, to: Str) -> Text {
-  _ = parse(example.replace(from, to)) catch e { return e.message }
+fn refusal(from: Str, to: Str, source: Str = example) -> Text {
+  _ = parse(source.replace(from, to)) catch e { return e.message }
   "accepted"
 }
 
@@ -57,6 +57,48 @@ test "a bad outline or curve is refused" {
   expect refusal("[[0, 0], [0.002175", "[[0.002175") == `"steel": a curve must start at [0, 0]`
   expect refusal("[0.0035, 20]", "[0.0015, 20]")
     == `"concrete": each strain must be at least 1e-9 more than the one before it`
+}
+
+test "a member is read, and a case's factors are 1 unless they're given" {
+  column = parse(slender_example)
+  expect column.member == samples.member(6000.0, 4500.0) and parse(example).member is none
+  expect column.cases[3..].map(case => (case.cmx, case.cmy)) == [(1.0, 1.0), (0.4, 0.6)]
+}
+
+test "a factor is refused without a member, even if it's 1" {
+  field = each("cmx", "cmy")
+  expect refusal(`"mx": 120`, "\"{field}\": {each(0, 1)}") == "\"loads[3].{field}\": needs a member"
+}
+
+fn member_refusal(from: Str, to: Str) -> Text { refusal(from, to, slender_example) }
+
+test "a member needs all four fields, and no others" {
+  expect member_refusal(`"lengths": [6000, 4500],`, "") == `"member.lengths": is needed`
+  expect member_refusal(`"eccentricities": [20, 20],`, "") == `"member.eccentricities": is needed`
+  expect member_refusal(`"concrete_modulus": 6000,`, "") == `"member.concrete_modulus": is needed`
+  expect member_refusal(",\n    \"steel_modulus\": 200000", "")
+    == `"member.steel_modulus": is needed`
+  expect member_refusal(`"lengths"`, `"length"`).contains("length isn't allowed here")
+  expect member_refusal("[6000, 4500]", each("6000", "[6000]", "[1, 2, 3]"))
+    .starts_with(`"member.lengths`)
+}
+
+test "a member's figures and a case's factors are refused only outside their ranges" {
+  expect member_refusal("4500]", each("0]", "0.0001]", "100000]")) == "accepted"
+  expect member_refusal("4500]", each("-1]", "100001]"))
+    == `"member.lengths[1]": must be from 0 to 100,000 mm`
+  expect member_refusal("[20, 20]", "[0, 100000]") == "accepted"
+  expect member_refusal("[20, 20]", each("[-1, 20]", "[100001, 20]"))
+    == `"member.eccentricities[0]": must be from 0 to 100,000 mm`
+  expect member_refusal(": 6000", each(": 1", ": 1e6")) == "accepted"
+  expect member_refusal(": 6000", each(": 0.99", ": 1000001"))
+    == `"member.concrete_modulus": must be from 1 to 1,000,000 MPa`
+  expect member_refusal("200000", each("0", "1e6")) == "accepted"
+  expect member_refusal("200000", each("-1", "1000001"))
+    == `"member.steel_modulus": must be from 0 to 1,000,000 MPa`
+  expect member_refusal("0.4", each("0", "1")) == "accepted"
+  expect member_refusal("0.4", each("-0.1", "1.1")) == `"loads[4].cmx": must be from 0 to 1`
+  expect member_refusal("0.6", each("1.1", "null")).starts_with(`"loads[4].cmy": `)
 }
 
 // The items of one of the example's lists that are written over several lines.

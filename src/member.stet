@@ -1,4 +1,5 @@
 // How a whole column bows and buckles under thrust.
+import json { Json }
 import math { pi }
 import ./section { Forces, Section, Stiffness }
 
@@ -7,7 +8,7 @@ pub type ConcreteModulus = F64 where 1.0 <= it <= 1e6, "must be from 1 to 1,000,
 pub type SteelModulus = F64 where 0.0 <= it <= 1e6, "must be from 0 to 1,000,000 MPa"
 
 // Each pair has the figure for Mx, and then the one for My.
-pub data Member {
+pub data Member is Json {
   lengths: (Length, Length),
   eccentricities: (Length, Length),
   concrete_modulus: ConcreteModulus,

@@ -9,6 +9,7 @@ import ./member { Length, Member }
 import ./section { Forces, Section }
 
 pub const example: Str = embed "../examples/column.json"
+pub const slender_example: Str = embed "../examples/slender.json"
 
 pub fn is_near(actual: F64, expected: F64, tolerance: F64 = 1e-6) -> Bool {
   (actual - expected).abs() <= tolerance
