@@ -26,20 +26,89 @@ pub fn Finding.governing(self) -> Checked? {
 
 pub fn Finding.passes(self) -> Bool { self is :checked(governing) and governing.rating.passes() }
 
+spec fn passes_bowed(section: Section, strut: Strut, thrust: F64, mx: F64, my: F64) -> Bool {
+  rate(section, strut.bow(thrust, mx, my)).passes()
+}
+
+// The rule for a case: it passes as it's given, it doesn't buckle, and under a thrust it passes
+// each check at mid-height that applies.
+pub spec fn passes_every_check(section: Section, strut: Strut?, case: LoadCase) -> Bool {
+  if not rate(section, case.load).passes() { return false }
+  column = strut else return true
+  thrust = case.load.thrust
+  if column.buckling_ratio(thrust) is not none { return false }
+  if not (thrust > 0.0) { return true }
+
+  (mx, my) = (case.cmx * case.load.mx, case.cmy * case.load.my)
+  least_mx = thrust * column.member.eccentricities.0 / 1e3
+  least_my = thrust * column.member.eccentricities.1 / 1e3
+  passes_bowed(section, column, thrust, mx, my)
+    and (not (least_mx > mx.abs() * (1.0 + 1e-14))
+      or (passes_bowed(section, column, thrust, least_mx, my)
+        and passes_bowed(section, column, thrust, -least_mx, my)))
+    and (not (least_my > my.abs() * (1.0 + 1e-14))
+      or (passes_bowed(section, column, thrust, mx, least_my)
+        and passes_bowed(section, column, thrust, mx, -least_my)))
+}
+
 // Without a strut, a case gets only `end`.
 pub fn assess(section: Section, strut: Strut?, case: LoadCase) -> Finding {
+  claim result.passes() == passes_every_check(section, strut, case)
+
+  // What's reported is the rating of the design load that's reported, at the case's own thrust.
+  claim if result is :checked(found) {
+    identical(found.rating, rate(section, found.load))
+      and identical(found.load.thrust, case.load.thrust)
+  }
+
+  claim if strut is none {
+    result is :checked(found) and identical(found.load, case.load)
+  }
+
+  // A member never makes a failing case pass, or lowers its share.
+  claim if result.passes() { rate(section, case.load).passes() }
+  claim if result is :checked(found) { height(found.rating) >= height(rate(section, case.load)) }
+
+  // A case at or above the buckling thrust buckles.
+  claim if strut?.buckling_thrust is some(buckling) and case.load.thrust > 0.0 {
+    case.load.thrust < buckling or result is :buckles(_)
+  }
+
   thrust = case.load.thrust
   if strut?.buckling_ratio(thrust) is some(ratio) { return :buckles(ratio) }
-  var governing = Checked { check: :end, load: case.load, rating: rate(section, case.load) }
+  var governing = checked(section, :end, case.load)
   if strut is some(column) and thrust > 0.0 {
-    for (check, mx, my) in starting_moments(column, case) {
-      load = column.bow(thrust, mx, my)
-      rating = rate(section, load)
-      if takes_over(rating, governing.rating) { governing = Checked { check, load, rating } }
+    spec at_end = governing
+    starts = starting_moments(column, case)
+    for done, (check, mx, my) in starts {
+      invariant is_rated(section, governing) and identical(governing.load.thrust, thrust)
+      invariant height(governing.rating) >= height(at_end.rating)
+      invariant governing.rating.passes()
+        == (at_end.rating.passes() and every start in starts[..done] {
+          passes_bowed(section, column, thrust, start.1, start.2)
+        })
+
+      later = checked(section, check, column.bow(thrust, mx, my))
+      if takes_over(later.rating, governing.rating) { governing = later }
     }
   }
 
   :checked(governing)
+}
+
+// Whether a rating passes just when it's no higher than 100%.
+spec fn is_consistent(rating: Rating) -> Bool {
+  if rating.passes() { 0.0 <= height(rating) <= 1.0 } else { height(rating) > 1.0 }
+}
+
+spec fn is_rated(section: Section, found: Checked) -> Bool {
+  identical(found.rating, rate(section, found.load)) and is_consistent(found.rating)
+}
+
+fn checked(section: Section, check: Check, load: Forces) -> Checked {
+  claim is_rated(section, result) and identical(result.load, load)
+
+  Checked { check, load, rating: rate(section, load) }
 }
 
 // The checks at mid-height that apply, in order, each with the Mx and My that it bows from.
@@ -66,6 +135,10 @@ fn least_moment(thrust: F64, eccentricity: Length, moment: F64) -> F64? {
 
 // Checks that mirror each other differ by the searches' rounding, which mustn't choose the label.
 fn takes_over(later: Rating, earlier: Rating) -> Bool {
+  claim if result and is_consistent(later) and is_consistent(earlier) {
+    height(later) >= height(earlier)
+  }
+
   if later.passes() != earlier.passes() { return earlier.passes() }
   height(later) > height(earlier) * 1.00001
 }

@@ -1,6 +1,6 @@
 // Tries each listed bar size on every load case, and picks the lightest that passes.
 import parallel
-import ./checks { Finding, assess }
+import ./checks { Finding, assess, passes_every_check }
 import ./column { Column }
 import ./layout { Diameter, Misfit }
 
@@ -24,6 +24,12 @@ fn try_size(column: Column, diameter: Diameter) -> Trial {
   claim (result.outcome is :rated(_)) == all_bars_fit(column, diameter)
   claim if result.outcome is :refused(misfits) { misfits == column.layout.misfits(diameter) }
 
+  claim if result.passes() {
+    every case in column.cases {
+      passes_every_check(column.section(diameter), column.strut(diameter), case)
+    }
+  }
+
   // The results keep the load cases in their order.
   claim if result.outcome is :rated(findings) {
     findings.size == column.cases.size and every i, case in column.cases {
@@ -44,17 +50,17 @@ pub fn design(column: Column) -> Design {
   claim result.trials.size == column.bar_sizes.size
   claim every i, size in column.bar_sizes { identical(result.trials[i], try_size(column, size)) }
 
-  // The recommended size is listed, its bars fit, and it passes every load case.
+  // The recommended size is listed, its bars fit, and it passes every check of every load case.
   claim if result.recommended is some(size) {
     column.bar_sizes.has(size) and all_bars_fit(column, size) and every case in column.cases {
-      assess(column.section(size), column.strut(size), case).passes()
+      passes_every_check(column.section(size), column.strut(size), case)
     }
   }
 
   // If any size would do, the recommended one is no heavier.
   claim every size in column.bar_sizes {
     if all_bars_fit(column, size) and every case in column.cases {
-      assess(column.section(size), column.strut(size), case).passes()
+      passes_every_check(column.section(size), column.strut(size), case)
     } {
       result.recommended is some(recommended) and recommended <= size
     }
