@@ -82,6 +82,8 @@ pub fn assess(section: Section, strut: Strut?, case: LoadCase) -> Finding {
     starts = starting_moments(column, case)
     for done, (check, mx, my) in starts {
       invariant is_rated(section, governing) and identical(governing.load.thrust, thrust)
+
+      // The end's check comes first, and none that's lower takes over.
       invariant height(governing.rating) >= height(at_end.rating)
       invariant governing.rating.passes()
         == (at_end.rating.passes() and every start in starts[..done] {

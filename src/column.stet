@@ -24,7 +24,11 @@ pub fn Column.section(self, diameter: Diameter) -> Section {
   Section(@layout, diameter, @concrete, @steel)
 }
 
-pub fn Column.strut(self, diameter: Diameter) -> Strut? { Strut(try @member, @section(diameter)) }
+pub fn Column.strut(self, diameter: Diameter) -> Strut? {
+  claim identical(result?.member, @member)
+
+  Strut(try @member, @section(diameter))
+}
 
 pub data InvalidColumn { message: Text }
 
