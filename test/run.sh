@@ -41,3 +41,7 @@ expect_text out usage
 
 expect_exit 0 "$PROGRAM" "$(dirname "$0")/../examples/corner.json"
 expect_text out 'Recommended: 19.05 mm bars.'
+
+expect_exit 1 "$PROGRAM" "$(dirname "$0")/../examples/slender.json" --size 25
+expect_text out '229.2     -340.0  105.3%  FAILS'
+expect_text out 'Recommended: 32 mm bars.'
