@@ -1,7 +1,7 @@
 # Notes
 
 ## Open questions about the spec
-None.
+- **Should a member be checked under parts of a case's load too?** It isn't: each check's design load is rated along a straight line from nothing, as the ticket says. But with uneven bars, bowing can move a load towards the stronger side, so a case can pass where a little less of it would fail. Take 300 × 500 mm with four 32 mm bars on one face and two on the other, Lx of 10,586 mm and no least eccentricity. 4800 kN and 120 kNm with `cmx` 0.02 pass at 99.3%, and 97% of that load fails at 101.8%. On that section I found this only very near buckling, with a `cmx` below 0.05. The alternative is to rate the unbowed mid-height moments as well.
 
 ## Rules that must always hold
 1. A bar size is recommended only if every load case passes with it, and no lighter listed size would do. With a member, a case passes only if it doesn't buckle and every one of its checks passes.
@@ -33,12 +33,9 @@ None.
 - The moment curve is at the worst case's thrust by default. Where no material's curve falls, a point of it that would be rated as an overload is drawn in towards the curve's middle, until it's at its limit. Where one falls, each point of all three curves would read 100.0% as a load case.
 - There's no moment curve beyond the most thrust that an evenly stretched or squeezed section carries. With uneven bars, a bent section can carry a little more, so a case can pass at a thrust that has no curve.
 - If a point of a curve can't be balanced, that curve is left out and the report says so. So is a moment curve whose middle is an overload, or one with a point whose share jumps past 100% as it's drawn in or out. The load cases and the exit code don't depend on the curves.
-
-## With a member
-- A member needs all four of its fields. Lengths and eccentricities run from 0 to 100,000 mm, the concrete's modulus from 1 to 1,000,000 MPa, and the steel's from 0. `cmx` and `cmy` run from 0 to 1, and are refused without a member.
-- Each size's stiffness is about the outline's centroid, and takes the concrete over the whole outline, with nothing deducted for the bars. The two axes bow together, so an L can buckle diagonally.
-- A case at or above the buckling thrust buckles, and fails. It has no check, design moments, axis or X.
-- Any other case is checked at `end`, `middle`, `min +Mx`, `min -Mx`, `min +My` and `min -My`, in that order. A thrust of zero or less gets only `end`. A `min` check applies only if the thrust times the eccentricity exceeds the size of the factored moment that it replaces.
-- The highest share governs, and `no balance` is highest. A later check takes over only if it's higher by more than one part in 100,000, or fails where the earlier passes.
-- For the worst case and the nearest miss, buckling is worse than any share or `no balance`, and ranks by the thrust divided by the buckling thrust.
-- The curves stay the section's, and X marks the worst case's design moments.
+- A `null` member is no member, but a `null` for `cmx` or `cmy` is refused. So is either of them without a member, even if it's 1.
+- A case that buckles has no check, design moments, axis or X. For the worst case and the nearest miss, buckling is worse than any share or `no balance`, and ranks by the thrust divided by the buckling thrust.
+- A case also buckles within a float's rounding below the buckling thrust, or under any thrust on a slanting sliver whose stiffness across it is lost to rounding.
+- `Buckling kN` is blank for a refused size. It's `none` if both lengths are 0, or so short that a float can't hold the thrust.
+- A least moment that's within one part in 1e14 of the factored one doesn't exceed it, so a tie on paper is a tie.
+- Among a case's checks, `no balance` is highest. A later check takes over only if it's higher by more than one part in 100,000, or fails where the earlier passes.
