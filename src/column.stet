@@ -7,6 +7,7 @@ import ./member { Member, Strut }
 import ./section { Forces, Section }
 
 pub type Factor = F64 where 0.0 <= it <= 1.0, "must be from 0 to 1"
+pub type Percentage = F64 where 0.0 <= it <= 100.0, "must be from 0 to 100"
 
 // `cmx` and `cmy` turn the load's moments, which are at the column's end, into mid-height ones.
 pub data LoadCase { name: Text, load: Forces, cmx: Factor = 1.0, cmy: Factor = 1.0 }
@@ -18,6 +19,7 @@ pub data Column {
   steel: Steel,
   cases: List<LoadCase>,
   member: Member? = none,
+  least_steel: Percentage = 0.0,  // of the outline's area
 }
 
 pub fn Column.section(self, diameter: Diameter) -> Section {
@@ -28,6 +30,15 @@ pub fn Column.strut(self, diameter: Diameter) -> Strut? {
   claim identical(result?.member, @member)
 
   Strut(try @member, @section(diameter))
+}
+
+// In mm².
+pub fn Column.steel_area(self, diameter: Diameter) -> F64 {
+  @section(diameter).bar_area * F64(@layout.bars.size)
+}
+
+pub fn Column.steel_percentage(self, diameter: Diameter) -> F64 {
+  100.0 * @steel_area(diameter) / @section(diameter).area
 }
 
 pub data InvalidColumn { message: Text }

@@ -1,4 +1,5 @@
-// Tries each listed bar size on every load case, and picks the lightest that passes.
+// Tries each listed bar size on every load case, and picks the lightest that passes and has enough
+// steel.
 import parallel
 import ./checks { Finding, assess, passes_every_check }
 import ./column { Column }
@@ -6,10 +7,11 @@ import ./layout { Diameter, Misfit }
 
 // A size that's rated has a finding for each of the column's load cases, in their order.
 pub type Outcome = refused(List<Misfit>) | rated(List<Finding>)
-pub data Trial { diameter: Diameter, outcome: Outcome }
+pub data Trial { diameter: Diameter, outcome: Outcome, has_enough_steel: Bool }
 
-// There's a trial for each listed size, in the list's order.
-pub data Design { trials: List<Trial>, recommended: Diameter? }
+// There's a trial for each listed size, in the list's order. `lightest_passing` is the size that
+// would be recommended if there were no least steel.
+pub data Design { trials: List<Trial>, lightest_passing: Diameter?, recommended: Diameter? }
 
 spec fn all_bars_fit(column: Column, diameter: Diameter) -> Bool {
   every index in 0..column.layout.bars.size { column.layout.fits(index, diameter) }
@@ -18,6 +20,8 @@ spec fn all_bars_fit(column: Column, diameter: Diameter) -> Bool {
 pub fn Trial.passes(self) -> Bool {
   @outcome is :rated(findings) and findings.all(finding => finding.passes())
 }
+
+pub fn Trial.is_adequate(self) -> Bool { @passes() and @has_enough_steel }
 
 fn try_size(column: Column, diameter: Diameter) -> Trial {
   claim result.diameter == diameter
@@ -37,15 +41,20 @@ fn try_size(column: Column, diameter: Diameter) -> Trial {
     }
   }
 
+  has_enough_steel = column.steel_percentage(diameter) >= column.least_steel
   misfits = column.layout.misfits(diameter)
-  if not misfits.is_empty() { return Trial { diameter, outcome: :refused(misfits) } }
+  if not misfits.is_empty() {
+    return Trial { diameter, outcome: :refused(misfits), has_enough_steel }
+  }
+
   (section, strut) = (column.section(diameter), column.strut(diameter))
   findings = parallel.map(column.cases, case => assess(section, strut, case))
-  Trial { diameter, outcome: :rated(findings) }
+  Trial { diameter, outcome: :rated(findings), has_enough_steel }
 }
 
 // More steel can move the section's center of strength and so make a case worse. That's why every
-// size is tried, and why the list needn't be in order.
+// size is tried, why the list needn't be in order, and why a size that's stepped up to for its
+// steel has to pass too.
 pub fn design(column: Column) -> Design {
   claim result.trials.size == column.bar_sizes.size
   claim every i, size in column.bar_sizes { identical(result.trials[i], try_size(column, size)) }
@@ -59,16 +68,19 @@ pub fn design(column: Column) -> Design {
 
   // If any size would do, the recommended one is no heavier.
   claim every size in column.bar_sizes {
-    if all_bars_fit(column, size) and every case in column.cases {
-      passes_every_check(column.section(size), column.strut(size), case)
-    } {
+    if all_bars_fit(column, size)
+        and every case in column.cases {
+          passes_every_check(column.section(size), column.strut(size), case)
+        }
+        and column.steel_percentage(size) >= column.least_steel {
       result.recommended is some(recommended) and recommended <= size
     }
   }
 
   trials = column.bar_sizes.map(size => try_size(column, size))
   passing = trials.filter_map(trial => if trial.passes() { trial.diameter } else { none })
-  Design { trials, recommended: passing.min() }
+  adequate = trials.filter_map(trial => if trial.is_adequate() { trial.diameter } else { none })
+  Design { trials, lightest_passing: passing.min(), recommended: adequate.min() }
 }
 
 // The position of the worst case, or of the first of several that are as bad.

@@ -177,10 +177,8 @@ fn size_table(column: Column, design: Design) -> Text {
   if column.member is not none { heading.push("Buckling kN") }
   heading.append(["Worst case", "Share", "Result"])
   for trial in design.trials {
-    section = column.section(trial.diameter)
-    steel = section.bar_area * F64(column.layout.bars.size)
-    var row: List<Text> = [mm(trial.diameter), steel.to_fixed(0)]
-    row.push("{(100.0 * steel / section.area).to_fixed(2)}%")
+    var row: List<Text> = [mm(trial.diameter), column.steel_area(trial.diameter).to_fixed(0)]
+    row.push("{column.steel_percentage(trial.diameter).to_fixed(2)}%")
     if column.strut(trial.diameter) is some(strut) {
       buckling = strut.buckling_thrust.map(fixed) else "none"
       row.push(if trial.outcome is :refused(_) { "" } else { buckling })

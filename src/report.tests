@@ -38,8 +38,9 @@ test "a load is marked with its Mx across and its My up" {
 test "a case with no balance is printed as failing, and so is its size" {
   given = column.parse(example)
   findings = [capacity.Rating.unloaded, :unbalanced, :unloaded, :unloaded].map(finding)
-  trial = Trial { diameter: 25, outcome: :rated(findings) }
-  lines = squeezed_lines(write(given, Design { trials: [trial], recommended: none }, trial, none))
+  trial = Trial { diameter: 25, outcome: :rated(findings), has_enough_steel: true }
+  designed = Design { trials: [trial], lightest_passing: none, recommended: none }
+  lines = squeezed_lines(write(given, designed, trial, none))
   expect lines.has("2 wind north 2400.0 520.0 80.0 no balance FAILS")
   expect lines.has("25 mm 3927 1.64% 2 no balance FAILS")
 }
