@@ -67,6 +67,7 @@ data File is Json {
   steel: List<(Strain, Stress)>,
   loads: List<FileCase>,
   member: Member? = none,
+  least_steel: Percentage = 0.0,
 }
 
 pub fn parse(source: [u8]) -> Column {
@@ -100,6 +101,7 @@ pub fn parse(source: [u8]) -> Column {
       cmy: case.cmy else 1.0,
     }),
     member: file.member,
+    least_steel: file.least_steel,
   }
 }
 

@@ -101,6 +101,19 @@ test "a member's figures and a case's factors are refused only outside their ran
   expect member_refusal("0.6", each("1.1", "null")).starts_with(`"loads[4].cmy": `)
 }
 
+test "the least steel is a number from 0 to 100, and 0 unless it's given" {
+  expect parse(example).least_steel == 0.0
+  least = each(0.0, 1.0475, 100.0)
+  expect parse(samples.with_least_steel(example, "{least}")).least_steel == least
+}
+
+test "any other least steel is refused by name" {
+  expect refusal(`"cover"`, "\"least_steel\": {each("-0.001", "100.001", `"NaN"`)}, \"cover\"")
+    == `"least_steel": must be from 0 to 100`
+  value = each("null", `"1"`, `"1%"`, "true", "[1]", "[]", `{}`, "1e999")
+  expect refusal(`"cover"`, "\"least_steel\": {value}, \"cover\"").starts_with(`"least_steel": `)
+}
+
 // The items of one of the example's lists that are written over several lines.
 fn items_of(field: Str) -> Str {
   (_, some(rest)) = example.cut_text("\"{field}\": [") else panic("the example has that field")

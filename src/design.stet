@@ -97,3 +97,7 @@ pub fn Design.nearest_miss(self) -> Diameter? {
 
   worst_cases.min_by(((_, severity)) => severity)?.0
 }
+
+pub fn Design.size_to_show(self) -> Diameter? {
+  @recommended else @lightest_passing else @nearest_miss()
+}

@@ -8,7 +8,8 @@ import ./layout { Diameter }
 import ./report
 
 // Checks a reinforced concrete column against its load cases, and finds the lightest listed bar
-// size that passes. Exits with 0 if the size that's shown passes, and with 1 if it doesn't.
+// size that passes and has enough steel. Exits with 0 if the size that's shown does both, and with
+// 1 if it doesn't.
 data Options {
   file: cli.FileOrDash,  // the column, as JSON, or - for standard input
   size: Diameter?,       // show this listed bar size, and not the recommended one
@@ -40,11 +41,11 @@ fn main() -> u8 {
   }
 
   designed = design.design(given)
-  shown_size = options.size else designed.recommended else designed.nearest_miss()
+  shown_size = options.size else designed.size_to_show()
   shown = designed.trials.first_where(trial => trial.diameter == shown_size)
   io.with_stdout(add => add(report.write(given, designed, shown, options.thrust))) catch e {
     return report_error(:output_lost, "the output is incomplete: {e}")
   }
 
-  if shown is some(trial) and trial.passes() { Exit.passed.code } else { Exit.not_passed.code }
+  if shown is some(trial) and trial.is_adequate() { Exit.passed.code } else { Exit.not_passed.code }
 }

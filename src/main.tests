@@ -1,6 +1,6 @@
 // These tests run the real main on a simulated machine.
 import server/scenarios { CommandResult, run_command, start_command }
-import ./samples { example, slender_example }
+import ./samples { example, slender_example, with_least_steel }
 
 fn with_tool(scene: fn()) {
   scenarios.run(main, autostart: false, files: [("column.json", example)], scene)
@@ -830,5 +830,49 @@ test "a factor without a member, or a length below 0, exits with 2" with scenari
         exit_code: 2,
         stderr: "colcap: \"member.lengths[1]\": must be from 0 to 100,000 mm\n",
       }
+  })
+}
+
+test "a size that passes without the least steel is too light, and is stepped up from"
+    with scenarios {
+  input = with_least_steel(rectangle("", "[25, 12, 41, 16, 20]", `[{"thrust": -300}]`), "0.84")
+  with_tool(() => {
+    result = run_command("-", input: input)
+    expect result.exit_code == 0 and result.stdout.contains("Load cases with 25 mm bars")
+    expect from_heading(result, "Bar sizes\n")[1..=5] == [
+      "25 mm 1963 1.31% 1 30.6% passes",
+      "12 mm 452 0.30% 1 132.6% FAILS",
+      "41 mm 5281 3.52% refused",
+      "16 mm 804 0.54% 1 74.6% too light",
+      "20 mm 1257 0.84% 1 47.7% too light",
+    ]
+    expect result.stdout.ends_with(
+      "\nRecommended: 25 mm bars, up from 16 mm for the least steel.\n"
+    )
+  })
+}
+
+test "if each size with enough steel is refused or fails, the lightest that passes is shown"
+    with scenarios {
+  refused = rectangle("", "[41, 20, 16]", `[{"thrust": -300}]`)
+
+  // With all of the bars on one face, 16 mm bars carry this thrust and 25 mm bars don't.
+  failing =
+    rectangle("", "[25, 16]", `[{"thrust": 2990}]`).replace("[50, 50], [250, 50]", "[150, 450]")
+  input = with_least_steel(each(refused, failing), "0.9")
+  with_tool(() => {
+    result = run_command("-", input: input)
+    expect result.exit_code == 1 and result.stdout.contains("Load cases with 16 mm bars")
+    expect result.stdout.ends_with(
+      "\nNo size is recommended: none with enough steel fits and passes every load case.\n"
+    )
+  })
+}
+
+test "if no size passes or none fits, the least steel changes nothing" with scenarios {
+  input = rectangle("", each("[16, 20, 12]", "[41]"), `[{"thrust": -900}]`)
+  least = each("0.6", "100")
+  with_tool(() => {
+    expect run_command("-", input: with_least_steel(input, least)) == run_command("-", input: input)
   })
 }

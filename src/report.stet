@@ -188,7 +188,7 @@ fn size_table(column: Column, design: Design) -> Text {
       :refused(_) => row.append(["", "", "refused"])
       :rated(findings) => {
         worst = governing_case(findings)
-        row.append(["{worst + 1}", share(findings[worst]), pass_or_fail(trial.passes())])
+        row.append(["{worst + 1}", share(findings[worst]), size_result(trial)])
       }
     }
 
@@ -196,6 +196,11 @@ fn size_table(column: Column, design: Design) -> Text {
   }
 
   aligned_table(heading, rows)
+}
+
+fn size_result(trial: Trial) -> Text {
+  if trial.passes() and not trial.has_enough_steel { return "too light" }
+  pass_or_fail(trial.passes())
 }
 
 fn describe_misfit(misfit: Misfit, cover: Millimeters) -> Text {
@@ -207,9 +212,19 @@ fn describe_misfit(misfit: Misfit, cover: Millimeters) -> Text {
 }
 
 fn verdict(design: Design) -> Text {
-  if design.recommended is some(size) { return "Recommended: {mm(size)} bars.\n" }
-  if design.nearest_miss() is none { return "No size is recommended: none of them fits.\n" }
-  "No size is recommended: none that fits passes every load case.\n"
+  size = design.recommended else return "No size is recommended: {why_no_size(design)}.\n"
+  if design.lightest_passing is some(lightest) and lightest != size {
+    return "Recommended: {mm(size)} bars, up from {mm(lightest)} for the least steel.\n"
+  }
+
+  "Recommended: {mm(size)} bars.\n"
+}
+
+fn why_no_size(design: Design) -> Str {
+  if design.nearest_miss() is none { return "none of them fits" }
+  if design.lightest_passing is none { return "none that fits passes every load case" }
+  if not design.trials.any(trial => trial.has_enough_steel) { return "none has enough steel" }
+  "none with enough steel fits and passes every load case"
 }
 
 // An overload is never rounded down to 100.0%.

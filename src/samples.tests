@@ -11,6 +11,11 @@ import ./section { Forces, Section }
 pub const example: Str = embed "../examples/column.json"
 pub const slender_example: Str = embed "../examples/slender.json"
 
+// A column's file with that JSON value as its `least_steel`.
+pub fn with_least_steel(source: Str, value: Str) -> Text {
+  source.replace(`"cover"`, "\"least_steel\": {value}, \"cover\"")
+}
+
 pub fn is_near(actual: F64, expected: F64, tolerance: F64 = 1e-6) -> Bool {
   (actual - expected).abs() <= tolerance
 }
