@@ -876,3 +876,162 @@ test "if no size passes or none fits, the least steel changes nothing" with scen
     expect run_command("-", input: with_least_steel(input, least)) == run_command("-", input: input)
   })
 }
+
+// The example's section under 2000 kN alone.
+fn lightly_loaded(sizes: Str, least_steel: Str) -> Text {
+  section = example.cut_text(`"loads"`).0.replace("[16, 20, 25, 32, 40]", sizes)
+  with_least_steel(section + `"loads": [{"name": "gravity", "thrust": 2000}]}`, least_steel)
+}
+
+test "a lightly loaded column steps up to 1% of steel" with scenarios {
+  input = lightly_loaded("[12, 16, 20, 25]", "1")
+  expected = """
+    Load cases with 20 mm bars
+    #  Case     Thrust kN  Mx kNm  My kNm  Share  Result  Axis angle  Depth mm
+    1  gravity     2000.0     0.0     0.0  34.8%  passes     outside
+
+    Bar sizes
+     Size  Steel mm²  Steel  Worst case  Share  Result
+    12 mm        905  0.38%           1  38.9%  too light
+    16 mm       1608  0.67%           1  37.0%  too light
+    20 mm       2513  1.05%           1  34.8%  passes
+    25 mm       3927  1.64%           1  31.8%  passes
+
+    Recommended: 20 mm bars, up from 12 mm for the least steel.
+
+    """
+  with_tool(() => {
+    result = run_command("-", input: input)
+    expect result.exit_code == 0 and result.stderr == ""
+    expect tables(result) == expected
+  })
+}
+
+test "--size can show a size that's too light, whose cases still pass" with scenarios {
+  input = lightly_loaded("[12, 16, 20, 25]", "1")
+  expected = """
+    Load cases with 16 mm bars
+    #  Case     Thrust kN  Mx kNm  My kNm  Share  Result  Axis angle  Depth mm
+    1  gravity     2000.0     0.0     0.0  37.0%  passes     outside
+
+    Bar sizes
+     Size  Steel mm²  Steel  Worst case  Share  Result
+    12 mm        905  0.38%           1  38.9%  too light
+    16 mm       1608  0.67%           1  37.0%  too light
+    20 mm       2513  1.05%           1  34.8%  passes
+    25 mm       3927  1.64%           1  31.8%  passes
+
+    Recommended: 20 mm bars, up from 12 mm for the least steel.
+
+    """
+  with_tool(() => {
+    result = run_command("- --size 16", input: input)
+    expect result.exit_code == 1 and result.stderr == ""
+    expect tables(result) == expected
+  })
+}
+
+test "the example already has 1% of steel, so its report stays as it is" with scenarios {
+  input = with_least_steel(example, each("0", "1"))
+  with_tool(() => {
+    expect run_command("-", input: input) == run_command("column.json")
+  })
+}
+
+test "if no size has enough steel, the lightest that passes is shown" with scenarios {
+  input = lightly_loaded("[16, 12]", "1")
+  expected = """
+    Load cases with 12 mm bars
+    #  Case     Thrust kN  Mx kNm  My kNm  Share  Result  Axis angle  Depth mm
+    1  gravity     2000.0     0.0     0.0  38.9%  passes     outside
+
+    Bar sizes
+     Size  Steel mm²  Steel  Worst case  Share  Result
+    16 mm       1608  0.67%           1  37.0%  too light
+    12 mm        905  0.38%           1  38.9%  too light
+
+    No size is recommended: none has enough steel.
+
+    """
+  with_tool(() => {
+    result = run_command("-", input: input)
+    expect result.exit_code == 1 and result.stderr == ""
+    expect tables(result) == expected
+  })
+}
+
+test "a member steps up too, past a size whose steel only rounds to the least" with scenarios {
+  input = """
+    \{"outline": [[0, 0], [400, 0], [400, 600], [0, 600]], "cover": 40,
+     "bars": [[56, 56], [200, 56], [344, 56], [344, 300], [344, 544], [200, 544], [56, 544],
+       [56, 300]], "bar_sizes": [32, 25, 16, 20], "least_steel": 1.05,
+     "concrete": [[0, 0], [0.0005, 8.75], [0.001, 15], [0.0015, 18.75], [0.002, 20], [0.0035, 20]],
+     "squash_strain": 0.002, "steel": [[0, 0], [0.002175, 435], [0.045, 435]],
+     "member": \{"lengths": [6000, 4500], "eccentricities": [20, 20],
+       "concrete_modulus": 6000, "steel_modulus": 200000},
+     "loads": [\{"name": "gravity", "thrust": 3000, "mx": 90, "my": 60},
+       \{"name": "wind", "thrust": 1500, "mx": 260, "my": -40, "cmx": 0.6}]}
+    """
+  expected = """
+    Load cases with 25 mm bars
+    #  Case     Thrust kN  Mx kNm  My kNm  Check   Design Mx  Design My  Share  Result  Axis angle  Depth mm
+    1  gravity     3000.0    90.0    60.0  middle      104.6       74.6  58.4%  passes      -60.7°     600.0
+    2  wind        1500.0   260.0   -40.0  end         260.0      -40.0  49.2%  passes       26.2°     466.2
+
+    Bar sizes
+     Size  Steel mm²  Steel  Buckling kN  Worst case  Share  Result
+    32 mm       6434  2.68%      19111.6           1  49.9%  passes
+    25 mm       3927  1.64%      15311.1           1  58.4%  passes
+    16 mm       1608  0.67%      11796.3           1  69.8%  too light
+    20 mm       2513  1.05%      13167.9           1  64.8%  too light
+
+    Recommended: 25 mm bars, up from 16 mm for the least steel.
+
+    """
+  with_tool(() => {
+    result = run_command("-", input: input)
+    expect result.exit_code == 0 and result.stderr == ""
+    expect tables(result) == expected
+  })
+}
+
+test "an L column's least steel is a part of its own area" with scenarios {
+  input = """
+    \{"outline": [[0, 0], [700, 0], [700, 250], [250, 250], [250, 500], [0, 500]], "cover": 40,
+     "bars": [[60, 60], [640, 60], [640, 190], [190, 190], [190, 440], [60, 440]],
+     "bar_sizes": [25, 10, 32, 20, 16], "least_steel": 0.8,
+     "concrete": [[0, 0], [0.0005, 8.75], [0.001, 15], [0.0015, 18.75], [0.002, 20], [0.0035, 20]],
+     "squash_strain": 0.002, "steel": [[0, 0], [0.002175, 435], [0.045, 435]],
+     "loads": [\{"name": "roof", "thrust": 900, "mx": 40, "my": -30},
+       \{"name": "wind", "thrust": 300, "mx": -90, "my": 60}]}
+    """
+  expected = """
+    Load cases with 25 mm bars
+    #  Case  Thrust kN  Mx kNm  My kNm  Share  Result  Axis angle  Depth mm
+    1  roof      900.0    40.0   -30.0  19.9%  passes     outside
+    2  wind      300.0   -90.0    60.0  26.0%  passes     -176.0°     161.1
+
+    Bar sizes
+     Size  Steel mm²  Steel  Worst case  Share  Result
+    25 mm       2945  1.24%           2  26.0%  passes
+    10 mm        471  0.20%           2  93.6%  too light
+    32 mm       4825  2.03%           2  19.0%  passes
+    20 mm       1885  0.79%           2  34.2%  too light
+    16 mm       1206  0.51%           2  46.1%  too light
+
+    Recommended: 25 mm bars, up from 10 mm for the least steel.
+
+    """
+  with_tool(() => {
+    result = run_command("-", input: input)
+    expect result.exit_code == 0 and result.stderr == ""
+    expect tables(result) == expected
+  })
+}
+
+test "a least steel above 100% exits with 2" with scenarios {
+  with_tool(() => {
+    expect run_command("-", input: lightly_loaded("[12, 16, 20, 25]", "100.5"))
+      == CommandResult { exit_code: 2, stderr: "colcap: \"least_steel\": must be from 0 to 100\n" }
+  })
+}
