@@ -17,6 +17,14 @@ spec fn all_bars_fit(column: Column, diameter: Diameter) -> Bool {
   every index in 0..column.layout.bars.size { column.layout.fits(index, diameter) }
 }
 
+spec fn fits_and_passes(column: Column, diameter: Diameter) -> Bool {
+  opaque
+
+  all_bars_fit(column, diameter) and every case in column.cases {
+    passes_every_check(column.section(diameter), column.strut(diameter), case)
+  }
+}
+
 pub fn Trial.passes(self) -> Bool {
   @outcome is :rated(findings) and findings.all(finding => finding.passes())
 }
@@ -28,11 +36,8 @@ fn try_size(column: Column, diameter: Diameter) -> Trial {
   claim (result.outcome is :rated(_)) == all_bars_fit(column, diameter)
   claim if result.outcome is :refused(misfits) { misfits == column.layout.misfits(diameter) }
 
-  claim if result.passes() {
-    every case in column.cases {
-      passes_every_check(column.section(diameter), column.strut(diameter), case)
-    }
-  }
+  claim result.passes() == fits_and_passes(column, diameter)
+  claim result.has_enough_steel == (column.steel_percentage(diameter) >= column.least_steel)
 
   // The results keep the load cases in their order.
   claim if result.outcome is :rated(findings) {
@@ -52,6 +57,15 @@ fn try_size(column: Column, diameter: Diameter) -> Trial {
   Trial { diameter, outcome: :rated(findings), has_enough_steel }
 }
 
+// The least steel changes no share, and refuses no bar.
+pub proof fn least_steel_changes_no_outcome(column: Column, diameter: Diameter) {
+  claim if try_size(column, diameter) returns given {
+    if try_size(Column { ..column, least_steel: 0.0 }, diameter) returns plain {
+      identical(given.outcome, plain.outcome)
+    }
+  }
+}
+
 // More steel can move the section's center of strength and so make a case worse. That's why every
 // size is tried, why the list needn't be in order, and why a size that's stepped up to for its
 // steel has to pass too.
@@ -61,25 +75,44 @@ pub fn design(column: Column) -> Design {
 
   // The recommended size is listed, its bars fit, and it passes every check of every load case.
   claim if result.recommended is some(size) {
-    column.bar_sizes.has(size) and all_bars_fit(column, size) and every case in column.cases {
-      passes_every_check(column.section(size), column.strut(size), case)
-    }
+    column.bar_sizes.has(size) and fits_and_passes(column, size)
   }
+
+  // It never has less than the least steel.
+  claim if result.recommended is some(size) { column.steel_percentage(size) >= column.least_steel }
 
   // If any size would do, the recommended one is no heavier.
   claim every size in column.bar_sizes {
-    if all_bars_fit(column, size)
-        and every case in column.cases {
-          passes_every_check(column.section(size), column.strut(size), case)
-        }
-        and column.steel_percentage(size) >= column.least_steel {
+    if fits_and_passes(column, size) and column.steel_percentage(size) >= column.least_steel {
       result.recommended is some(recommended) and recommended <= size
     }
+  }
+
+  // The size that's stepped up from is the lightest that fits and passes, whatever its steel.
+  claim if result.lightest_passing is some(size) {
+    column.bar_sizes.has(size) and fits_and_passes(column, size)
+  }
+
+  claim every size in column.bar_sizes {
+    if fits_and_passes(column, size) {
+      result.lightest_passing is some(lightest) and lightest <= size
+    }
+  }
+
+  // There's no step from a size that has enough steel, or where no size passes.
+  claim match result.lightest_passing {
+    some(size) => if column.steel_percentage(size) >= column.least_steel {
+      result.recommended == size
+    }
+    none => result.recommended is none
   }
 
   trials = column.bar_sizes.map(size => try_size(column, size))
   passing = trials.filter_map(trial => if trial.passes() { trial.diameter } else { none })
   adequate = trials.filter_map(trial => if trial.is_adequate() { trial.diameter } else { none })
+  prove every trial in trials { trial.passes() == fits_and_passes(column, trial.diameter) }
+  prove every size in passing { fits_and_passes(column, size) }
+  prove every size in adequate { fits_and_passes(column, size) }
   Design { trials, lightest_passing: passing.min(), recommended: adequate.min() }
 }
 

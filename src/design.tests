@@ -81,6 +81,12 @@ test "exactly the least steel is enough" {
   expect choice(column, column.steel_percentage(16)) == (16, 16)
 }
 
+test "without a least steel, even the finest bars in the largest outline have enough" {
+  outline = samples.rectangle(100_000, 100_000)
+  column = Column { ..tie([0.001], [0]), layout: layout.Layout { ..rectangular_layout(), outline } }
+  expect design(column).recommended == 0.001
+}
+
 test "a size with enough steel isn't recommended if its bars don't fit" {
   expect choice(tie([16, 41], [300]), 1.0) == (16, none)
 }
