@@ -81,6 +81,7 @@ pub fn assess(section: Section, strut: Strut?, case: LoadCase) -> Finding {
     spec at_end = governing
     starts = starting_moments(column, case)
     for done, (check, mx, my) in starts {
+      // What governs is always a rated design load, at the case's own thrust.
       invariant is_rated(section, governing) and identical(governing.load.thrust, thrust)
 
       // The end's check comes first, and none that's lower takes over.

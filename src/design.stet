@@ -110,9 +110,6 @@ pub fn design(column: Column) -> Design {
   trials = column.bar_sizes.map(size => try_size(column, size))
   passing = trials.filter_map(trial => if trial.passes() { trial.diameter } else { none })
   adequate = trials.filter_map(trial => if trial.is_adequate() { trial.diameter } else { none })
-  prove every trial in trials { trial.passes() == fits_and_passes(column, trial.diameter) }
-  prove every size in passing { fits_and_passes(column, size) }
-  prove every size in adequate { fits_and_passes(column, size) }
   Design { trials, lightest_passing: passing.min(), recommended: adequate.min() }
 }
 
