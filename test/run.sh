@@ -27,6 +27,11 @@ expect_text out 'bar 8 has less than 40 mm of cover at edge 4'
 expect_exit 1 "$PROGRAM" - --size 20 < "$example"
 expect_text out FAILS
 
+sed 's/"cover"/"least_steel": 2, "cover"/' "$example" > least.json
+expect_exit 1 "$PROGRAM" least.json --size 25
+expect_text out '93.3%  too light'
+expect_text out 'Recommended: 32 mm bars, up from 25 mm for the least steel.'
+
 expect_exit 2 "$PROGRAM" missing
 expect_text err 'no such file or folder'
 
