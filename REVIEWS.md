@@ -1,5 +1,39 @@
 # Reviews
 
+## 2027-01-07, at dec30d9 (a second review)
+I looked where the review below didn't, and found one small bug: a curve that's left out. I found no wrong share, recommendation or refusal, and no panic. The code hasn't changed, so that review's bug is still open.
+
+Each input is the first example, with the fields that are given replaced.
+
+### Bug: some plain rectangles get no moment curve at zero thrust
+**Input.**
+
+    "outline": [[0, 0], [300, 0], [300, 750], [0, 750]],
+    "bars": [[60, 60], [60, 690], [150, 60], [150, 690], [240, 60], [240, 690]],
+    "bar_sizes": [25],
+    "loads": [{"name": "bending", "mx": 300}]
+
+**Right answer.** My against Mx at 0 kN, reaching Mx = ±413.9 and My = ±141.3 kNm, as the same report's two thrust curves do at 0 kN. The program draws just that with `--thrust 0.001` or `--thrust -0.001`, or at 0 kN with the bars listed in reverse. Given back as load cases with no thrust, the 32 points of the curve at 0.001 kN all read 100.0% or 100.1%. NOTES.md leaves a curve out if a point can't be balanced, its middle is an overload, or a share jumps. None of those is so here: the section is symmetric, and neither material's curve falls.
+
+**What it did.** In place of the curve it printed `No balance was found for a part of this curve.` The case rightly passes at 72.5%. With the first example's own loads, `--thrust 0` loses the curve too. It's rare: one of 1560 rectangles in a grid of usual sizes, and one more among 1500 random draws (550 × 500 mm, with twelve 16 mm bars).
+
+### For the owner to decide
+README.md vouches only for a curve's 32 points, and says to go by a case's share. But the points can be so sparse under tension that a thrust curve misleads, with no warning.
+
+1. **The curve can miss most of the capacity under uplift.** With `"bars": [[56, 56], [200, 56], [344, 56]]` and `"bar_sizes": [12]`, N against Mx goes no lower than -51.1 kN. Yet the bars yield at -147.6 kN and 36.0 kNm, by hand, and a case of -140 kN and 34.2 kNm passes at 94.9%. The curve goes straight from (78.8, 0.0) to (7.7, -51.1), and cuts off that whole corner.
+2. **With bars that don't yield, it can show more than there is.** Take a wall with `"outline": [[0, 0], [200, 0], [200, 4500], [0, 4500]]`, and 10 mm bars at x = 60 and 140 on y = 60, 790 and so on up to 4440. Give it glass fiber bars, `"steel": [[0, 0], [0.015, 750]]`, and no `squash_strain`. N against Mx has no point between (0.0, -824.7) and (-1269.0, 0.0). A case of -400 kN and -600 kNm is inside that line, and fails at 113.4%.
+
+Should the curves have more points under tension?
+
+### What I tried
+- **A fall of 0.001 MPa at a curve's end,** which switches the way that a capacity is found: 12,000 cases on 400 columns, with and without it. They agreed to 0.3% of the share, beyond rounding, but for six that moved by up to 2%. Those had all bars in one line and level concrete, a limit that README.md gives.
+- **Loads near the capacity:** 400 columns with nine kinds of concrete (confined, spalling, high strength, a slack toe) and seven of bar (necking, an upper yield point, rupture, strand, glass fiber). Their cases above 15%, scaled to 3, 50, 90, 98, 99.5 and 101%, read so to within half a point, and none read `no balance`. Three with an upper yield point lost the moment curve under uplift, like the first item for the owner below.
+- **The axis's angle and depth:** I worked 961 printed pairs back to forces with a strip model of my own. Each gave the case's capacity to 3%, six of them only after allowing for the printed rounding.
+- **The same column, described another way:** 300 columns with the bars shuffled, extra corners along an edge, extra points along the curves, and at ten times the size. No share moved by more than 0.2% of itself, beyond rounding.
+- **Between a curve's points:** the middle of each line as a load case, on 400 columns. That gave the two items above.
+- **Options and text:** `--thrust` at and near each end of its range, and negative, tiny or not a number; `--size` spelled in several ways, repeated and refused; numbers as scripts write them; wide, right-to-left and forged names; an empty load case.
+- **Size:** a noisy steel curve of 1000 points took 10 s, 2000 bars 7 s, 10,000 corners 34 s, and 300 sizes under 1 s.
+
 ## 2027-01-07, at 033280c
 I found one bug, which is of speed. I found no wrong share, recommendation or refusal, and no panic.
 
