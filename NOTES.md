@@ -1,7 +1,7 @@
 # Notes
 
 ## Open questions about the spec
-- **What if the lightest size with enough steel fails a load case, or doesn't fit?** The ticket for `least_steel` would recommend it, but rule 1 forbids that. A heavier bar can lack cover, and with uneven bars it can carry less. So that size is passed over, for the lightest that has enough steel, fits and passes. If some size has enough but none of those will do, the lightest that passes is shown as `too light`, with exit code 1. The last line is then in my words, since "none has enough steel" would be false: `No size is recommended: none with enough steel fits and passes every load case.`
+None.
 
 ## Rules that must always hold
 1. A bar size is recommended only if every load case passes with it, and no lighter listed size with enough steel would do. With a member, a case passes only if it doesn't buckle and every one of its checks passes.
@@ -33,6 +33,7 @@
 - A share is rounded to the nearest 0.1%, but an overload reads at least 100.1%. Passing is decided before rounding.
 - If no size passes, the curves and cases are shown for the size whose worst case is least bad.
 - A size that fails or is refused reads `FAILS` or `refused`, however little steel it has. Only one that passes can read `too light`.
+- A size with enough steel that fails a load case or doesn't fit is passed over, for the lightest that has enough, fits and passes. If some size has enough but none of those will do, the lightest that passes is shown as `too light`, with exit code 1. The last line is then `No size is recommended: none with enough steel fits and passes every load case.`
 - The moment curve is at the worst case's thrust by default. Where no material's curve falls, a point of it that would be rated as an overload is drawn in towards the curve's middle, until it's at its limit. Where one falls, each point of all three curves would read 100.0% as a load case.
 - There's no moment curve beyond the most thrust that an evenly stretched or squeezed section carries. With uneven bars, a bent section can carry a little more, so a case can pass at a thrust that has no curve.
 - If a point of a curve can't be balanced, that curve is left out and the report says so. So is a moment curve whose middle is an overload, or one with a point whose share jumps past 100% as it's drawn in or out. The load cases and the exit code don't depend on the curves.

@@ -869,6 +869,40 @@ test "if each size with enough steel is refused or fails, the lightest that pass
   })
 }
 
+test "the example gets no size if only one that's refused has 2% of steel" with scenarios {
+  input = with_least_steel(example.replace("[16, 20, 25, 32, 40]", "[25, 40]"), "2")
+  expected = """
+    Load cases with 25 mm bars
+    #  Case        Thrust kN  Mx kNm  My kNm  Share  Result  Axis angle  Depth mm
+    1  gravity        4200.0    90.0    60.0  74.9%  passes     outside
+    2  wind north     2400.0   520.0    80.0  93.1%  passes      -26.3°     425.7
+    3  wind east      1800.0   210.0  -300.0  93.3%  passes       72.0°     298.1
+    4  uplift         -450.0   120.0     0.0  53.7%  passes        0.0°      51.1
+
+    Bar sizes
+     Size  Steel mm²  Steel  Worst case  Share  Result
+    25 mm       3927  1.64%           3  93.3%  too light
+    40 mm      10053  4.19%                     refused
+
+    40 mm bars are refused:
+      bar 1 has less than 40 mm of cover at edge 1
+      bar 2 has less than 40 mm of cover at edge 1
+      bar 3 has less than 40 mm of cover at edge 1
+      bar 4 has less than 40 mm of cover at edge 2
+      bar 5 has less than 40 mm of cover at edge 2
+      bar 6 has less than 40 mm of cover at edge 3
+      bar 7 has less than 40 mm of cover at edge 3
+      bar 8 has less than 40 mm of cover at edge 4
+
+    No size is recommended: none with enough steel fits and passes every load case.
+
+    """
+  with_tool(() => {
+    result = run_command("-", input: input)
+    expect result.exit_code == 1 and tables(result) == expected
+  })
+}
+
 test "if no size passes or none fits, the least steel changes nothing" with scenarios {
   input = rectangle("", each("[16, 20, 12]", "[41]"), `[{"thrust": -900}]`)
   least = each("0.6", "100")
