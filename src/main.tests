@@ -1,6 +1,6 @@
 // These tests run the real main on a simulated machine.
 import server/scenarios { CommandResult, run_command, start_command }
-import ./samples { example, slender_example, with_least_steel }
+import ./samples { column_file, example, slender_example, with_least_steel }
 
 fn with_tool(scene: fn()) {
   scenarios.run(main, autostart: false, files: [("column.json", example)], scene)
@@ -1067,5 +1067,24 @@ test "a least steel above 100% exits with 2" with scenarios {
   with_tool(() => {
     expect run_command("-", input: lightly_loaded("[12, 16, 20, 25]", "100.5"))
       == CommandResult { exit_code: 2, stderr: "colcap: \"least_steel\": must be from 0 to 100\n" }
+  })
+}
+
+test "a plain rectangle gets its moment curve at zero thrust, with its bars in either order"
+    with scenarios {
+  inputs = [
+    "[[60, 60], [60, 690], [150, 60], [150, 690], [240, 60], [240, 690]]",
+    "[[240, 690], [240, 60], [150, 690], [150, 60], [60, 690], [60, 60]]",
+  ].map(bars => {
+    outline = "[[0, 0], [300, 0], [300, 750], [0, 750]]"
+    column_file(outline, bars, "[25]", `[{"name": "bending", "mx": 300}]`)
+  })
+
+  with_tool(() => {
+    result = run_command("-", input: inputs[0])
+    expect from_heading(result, "My against Mx at 0.0 kN, with case 1 as X\n").get(26)
+      == "413.9 0.0 0.0 141.3 -413.9 0.0 0.0 -141.3"
+    expect result.exit_code == 0 and result.stdout.contains("72.5%  passes        0.0°      81.2")
+    expect result == run_command("-", input: inputs[1])
   })
 }

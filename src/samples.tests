@@ -100,3 +100,20 @@ pub fn Weakening.model(self) -> fiber_model.Model {
 
   model
 }
+
+const plain_steel = "[[0, 0], [0.002175, 435], [0.045, 435]]"
+
+// A column's file with the first example's cover and concrete.
+pub fn column_file(
+  outline: Str,
+  bars: Str,
+  sizes: Str,
+  loads: Str,
+  steel: Str = plain_steel,
+) -> Text {
+  """
+    \{"outline": {outline}, "cover": 40, "bars": {bars}, "bar_sizes": {sizes},
+     "concrete": [[0, 0], [0.0005, 8.75], [0.001, 15], [0.0015, 18.75], [0.002, 20], [0.0035, 20]],
+     "squash_strain": 0.002, "steel": {steel}, "loads": {loads}}
+    """
+}
