@@ -204,6 +204,9 @@ fn checked_point(section: Section, thrust: F64, plane: Plane) -> Vec2<F64> {
 }
 
 fn limit_at(section: Section, thrust: F64, point: Vec2<F64>) -> Limit {
+  // A load of nothing needs no balance, so it never costs a curve.
+  claim if moment_load(thrust, point).is_zero() { succeeds }
+
   find_limit(section, moment_load(thrust, point)) else fail NoBalance {}
 }
 
