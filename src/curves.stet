@@ -1,7 +1,7 @@
 // Capacity curves, which are closed slices through the loads that a section can carry.
 import math { pi, tau }
 import vectors { Vec2, vec2, vec3 }
-import ./capacity { Limit, find_limit, tolerance }
+import ./capacity { find_limit, tolerance }
 import ./roots { find_root }
 import ./section { Forces, Plane, Section }
 
@@ -72,9 +72,9 @@ fn drawn_out(
   var carried = start
   _ = find_root(0.0, 1.0, 0.5, tolerance / 4.0, part => {
     point = start + way.scale(part / (1.0 - part))
-    limit = find_limit(section, load_at(point)) else return 1.0
-    if limit.share <= 1.0 { carried = point }
-    (limit.share - aimed_share) / (limit.share + aimed_share)
+    share = share_of(section, load_at(point)) else return 1.0
+    if share <= 1.0 { carried = point }
+    (share - aimed_share) / (share + aimed_share)
   })
 
   carried
@@ -84,7 +84,7 @@ fn drawn_out(
 fn has_full_share(section: Section, load: Forces) -> Bool {
   claim if result { is_full(section, load) }
 
-  find_limit(section, load) is some(limit) and limit.share >= 0.9999 and not is_overload(limit)
+  find_limit(section, load) is some(limit) and 0.9999 <= limit.share <= 1.000001
 }
 
 // The most that the section carries when it's evenly stretched, and evenly squeezed.
@@ -105,8 +105,8 @@ pub spec fn gives_point(section: Section, plane: Plane, thrust: F64, point: Vec2
 
 // Whether a load case at the point would have a share of at most 100%, to one part in a million.
 pub spec fn is_within_capacity(section: Section, thrust: F64, point: Vec2<F64>) -> Bool {
-  find_limit(section, Forces { thrust, mx: point.x, my: point.y }) is some(limit)
-    and limit.share <= 1.000001
+  load = Forces { thrust, mx: point.x, my: point.y }
+  load.is_zero() or (find_limit(section, load) is some(limit) and limit.share <= 1.000001)
 }
 
 // Returns (mx, my) points at one thrust, or none if that isn't inside `thrust_range`.
@@ -143,7 +143,7 @@ pub fn moment_curve(section: Section, thrust: F64) -> List<Vec2<F64>>? {
     middle += moments(section, plane).scale(1.0 / F64(point_count))
   }
 
-  if is_overload(limit_at(section, thrust, middle)) { fail NoBalance {} }
+  if not carries(section, moment_load(thrust, middle)) { fail NoBalance {} }
 
   var points = List<Vec2<F64>>()
   for traced in planes {
@@ -165,8 +165,7 @@ fn peak_curve(section: Section, thrust: F64) -> List<Vec2<F64>> {
 
   even = section.strongest_even(if thrust < 0.0 { -1.0 } else { 1.0 })
   middle = vec2(even.mx, even.my).scale(thrust / even.thrust)
-  is_unloaded = moment_load(thrust, middle).is_zero()
-  if not is_unloaded and is_overload(limit_at(section, thrust, middle)) { fail NoBalance {} }
+  if not carries(section, moment_load(thrust, middle)) { fail NoBalance {} }
 
   // Any moments would do, but typical ones spread the points well.
   (least, greatest) = thrust_range(section)
@@ -199,31 +198,35 @@ fn checked_point(section: Section, thrust: F64, plane: Plane) -> Vec2<F64> {
   is_balanced = (section.forces(plane).thrust - thrust).abs() <= tolerance * (greatest - least)
   if not (is_at_limit and is_balanced) { fail NoBalance {} }
   point = moments(section, plane)
-  if is_overload(limit_at(section, thrust, point)) { fail NoBalance {} }
+  if not carries(section, moment_load(thrust, point)) { fail NoBalance {} }
   point
 }
 
-fn limit_at(section: Section, thrust: F64, point: Vec2<F64>) -> Limit {
+// Returns none if no balance is found.
+fn share_of(section: Section, load: Forces) -> F64? {
   // A load of nothing needs no balance, so it never costs a curve.
-  claim if moment_load(thrust, point).is_zero() { succeeds }
+  claim if load.is_zero() { result == 0.0 }
 
-  find_limit(section, moment_load(thrust, point)) else fail NoBalance {}
+  if load.is_zero() { 0.0 } else { find_limit(section, load)?.share }
 }
 
 // A point's share is 1 only to within the searches' tolerances.
-fn is_overload(limit: Limit) -> Bool { not (limit.share <= 1.000001) }
+fn carries(section: Section, load: Forces) -> Bool {
+  share_of(section, load) is some(share) and share <= 1.000001
+}
 
 // If the plane's moments would be an overload, finds the limit between them and `middle`.
 fn drawn_in(section: Section, thrust: F64, plane: Plane, middle: Vec2<F64>) -> Plane {
   outer = moments(section, plane)
-  var limit = limit_at(section, thrust, outer)
-  if not is_overload(limit) { return plane }
+  if carries(section, moment_load(thrust, outer)) { return plane }
+  var nearest = plane
   _ = find_root(0.0, 1.0, 0.9, tolerance / 10.0, part => {
-    limit = limit_at(section, thrust, middle.mix(outer, part)) catch NoBalance {} { return 1.0 }
+    limit = find_limit(section, moment_load(thrust, middle.mix(outer, part))) else return 1.0
+    nearest = limit.plane
     limit.share - 1.0
   })
 
-  limit.plane
+  nearest
 }
 
 fn moments(section: Section, plane: Plane) -> Vec2<F64> {
