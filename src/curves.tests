@@ -119,3 +119,49 @@ test "where a curve falls, each point of all three curves reads 100.0% as a load
     expect List.filled_by(32, i => points[i].cross(points[(i + 1) % 32])).sum() > 1000.0
   }
 }
+
+// The shares of load cases at a curve's points and the middles of its lines, if they're outside 85%
+// to 101%. A case with no balance reads -1.
+fn stray_shares(
+  section: Section,
+  points: [Vec2<F64>],
+  load_at: fn(Vec2<F64>) -> Forces,
+) -> List<F64> {
+  middles = List.filled_by(points.size, i => (points[i] + points[(i + 1) % points.size]).scale(0.5))
+  found = (middles + points).map(point => rate(section, load_at(point)).share() else -1.0)
+  found.filter(share => not (0.85 <= share <= 1.01))
+}
+
+fn with_mx(point: Vec2<F64>) -> Forces { Forces { thrust: point.y, mx: point.x, my: 0.0 } }
+
+// Whether a ray from the point crosses the curve an odd number of times.
+fn encloses(points: [Vec2<F64>], point: Vec2<F64>) -> Bool {
+  crossings(points.map(other => other - point)).count(x => x > 0.0) % 2 == 1
+}
+
+// Where the lines of a closed curve cross the x axis, from left to right.
+fn crossings(points: [Vec2<F64>]) -> List<F64> {
+  var found = List<F64>()
+  for i, from in points {
+    to = points[(i + 1) % points.size]
+    if (from.y < 0.0) != (to.y < 0.0) { found.push(from.mix(to, from.y / (from.y - to.y)).x) }
+  }
+
+  found.sorted_by(x => x)
+}
+
+test "a load that fails is outside the curve of a wall with glass fiber bars" {
+  section = samples.section_in(samples.glass_fiber_wall("[10]"))
+  points = thrust_curve(section, :x)
+  expect not encloses(points, vec2(-600.0, -400.0)) and encloses(points, vec2(-480.0, -320.0))
+  expect stray_shares(section, points, with_mx) == []
+}
+
+test "with bars on one side, the curve reaches out towards their full pull" {
+  section = samples.section_in(samples.bars_on_one_side("[12]"))
+  points = thrust_curve(section, :x)
+
+  // By hand, the bars yield at -147.6 kN.
+  expect -147.6 < bounds(points).0.y < 0.85 * -147.6
+  expect stray_shares(section, points, with_mx) == []
+}

@@ -1,6 +1,7 @@
 // Sample inputs and helpers that several modules' tests share.
 import ./capacity { Rating }
 import ./checks { Checked, Finding }
+import ./column
 import ./fiber_model
 import ./geometry { Outline, Point }
 import ./layout { Layout }
@@ -116,4 +117,44 @@ pub fn column_file(
      "concrete": [[0, 0], [0.0005, 8.75], [0.001, 15], [0.0015, 18.75], [0.002, 20], [0.0035, 20]],
      "squash_strain": 0.002, "steel": {steel}, "loads": {loads}}
     """
+}
+
+pub fn glass_fiber_wall(sizes: Str) -> Text {
+  rows = [60, 790, 1520, 2250, 2980, 3710, 4440]
+  bars = (rows.map(y => "[60, {y}]") + rows.map(y => "[140, {y}]")).join(", ")
+  column_file(
+    "[[0, 0], [200, 0], [200, 4500], [0, 4500]]",
+    "[{bars}]",
+    sizes,
+    `[{"name": "uplift", "thrust": -400, "mx": -600}]`,
+    "[[0, 0], [0.015, 750]]",
+  ).replace(`"squash_strain": 0.002, `, "")
+}
+
+pub fn bars_on_one_side(sizes: Str) -> Text {
+  column_file(
+    "[[0, 0], [400, 0], [400, 600], [0, 600]]",
+    "[[56, 56], [200, 56], [344, 56]]",
+    sizes,
+    `[{"name": "uplift", "thrust": -140, "mx": 34.2}]`,
+  )
+}
+
+// Hot-rolled steel, which has a yield plateau.
+pub const plateau_steel = "[[0, 0], [0.0021, 420], [0.01, 420], [0.04, 546], [0.1, 588]]"
+
+pub fn hot_rolled_ell(sizes: Str) -> Text {
+  column_file(
+    "[[0, 0], [1200, 0], [1200, 250], [250, 250], [250, 700], [0, 700]]",
+    "[[60, 60], [1140, 60], [1140, 190], [190, 190], [190, 640], [60, 640]]",
+    sizes,
+    `[{"name": "uplift", "thrust": -350, "mx": 50}]`,
+    plateau_steel,
+  )
+}
+
+// The section that a column's file has with its first size.
+pub fn section_in(file: Str) -> Section {
+  given = column.parse(file)
+  given.section(given.bar_sizes[0])
 }
