@@ -17,6 +17,16 @@ pub spec fn is_full(section: Section, load: Forces) -> Bool {
   find_limit(section, load) is some(limit) and 0.9999 <= limit.share <= 1.000001
 }
 
+// Whether a load case would use from 85% to 101% of the capacity.
+pub spec fn is_near_capacity(section: Section, load: Forces) -> Bool {
+  find_limit(section, load) is some(limit) and 0.85 <= limit.share <= 1.01
+}
+
+// The middle of the line from a curve's point to the next.
+pub spec fn middle_after(points: [Vec2<F64>], i: Int) -> Vec2<F64> {
+  points[i].mix(points[if i + 1 == points.size { 0 } else { i + 1 }], 0.5)
+}
+
 // Returns (moment, thrust) points with no moment about the other axis. They start at pure
 // compression, and include pure tension and pure bending each way.
 pub fn thrust_curve(section: Section, axis: Axis) -> List<Vec2<F64>> {
@@ -24,6 +34,13 @@ pub fn thrust_curve(section: Section, axis: Axis) -> List<Vec2<F64>> {
     every point in result {
       (mx, my) = if axis is :x { (point.x, 0.0) } else { (0.0, point.x) }
       is_full(section, Forces { thrust: point.y, mx, my })
+    }
+  }
+
+  claim if succeeds {
+    every i, point in result {
+      is_near_capacity(section, axis.load(point))
+        and is_near_capacity(section, axis.load(middle_after(result, i)))
     }
   }
 
@@ -126,6 +143,13 @@ pub fn moment_curve(section: Section, thrust: F64) -> List<Vec2<F64>>? {
   // The curve never shows a capacity that a load case would be refused.
   claim if succeeds and result is some(points) {
     every point in points { is_within_capacity(section, thrust, point) }
+  }
+
+  claim if succeeds and result is some(points) {
+    every i, point in points {
+      is_near_capacity(section, moment_load(thrust, point))
+        and is_near_capacity(section, moment_load(thrust, middle_after(points, i)))
+    }
   }
 
   (least, greatest) = thrust_range(section)

@@ -1,7 +1,7 @@
 import ./capacity { rate }
 import ./layout { Layout }
 import ./materials { Concrete, Steel }
-import ./samples { Weakening, channel_section, is_near, knots, rectangular_section }
+import ./samples { Drawn, Weakening, channel_section, is_near, knots, rectangular_section }
 
 fn is_at_capacity(section: Section, thrust: F64, mx: F64, my: F64) -> Bool {
   rate(section, Forces { thrust, mx, my }).share() is some(share) and is_near(share, 1.0, 1e-5)
@@ -164,4 +164,36 @@ test "with bars on one side, the curve reaches out towards their full pull" {
   // By hand, the bars yield at -147.6 kN.
   expect -147.6 < bounds(points).0.y < 0.85 * -147.6
   expect stray_shares(section, points, with_mx) == []
+}
+
+test "load cases along a thrust curve use from 85% to 101% of the capacity" (
+  drawn: Drawn,
+  axis: Axis,
+) {
+  set_time_limit(120s)
+  section = drawn.section()
+  points = thrust_curve(section, axis)
+  expect stray_shares(section, points, point => {
+    if axis is :x { with_mx(point) } else { Forces { thrust: point.y, mx: 0.0, my: point.x } }
+  }) == []
+}
+
+type Percent = Int where -99 <= it <= 99
+
+// That percentage of the most that the section carries when it's evenly stretched or squeezed.
+fn thrust_at(section: Section, percent: Percent) -> F64 {
+  (least, greatest) = thrust_range(section)
+  F64(percent) / 100.0 * if percent < 0 { -least } else { greatest }
+}
+
+test "load cases along a moment curve use from 85% to 101% of the capacity" (
+  drawn: Drawn,
+  percent: Percent,
+) {
+  set_time_limit(120s)
+  section = drawn.section()
+  thrust = thrust_at(section, percent)
+  curve = moment_curve(section, thrust) catch NoBalance {} { return }
+  points = curve else panic("that thrust is in range")
+  expect stray_shares(section, points, point => Forces { thrust, mx: point.x, my: point.y }) == []
 }

@@ -158,3 +158,48 @@ pub fn section_in(file: Str) -> Section {
   given = column.parse(file)
   given.section(given.bar_sizes[0])
 }
+
+// Ordinary shapes and materials, which tests draw columns from.
+pub type Shape = rectangle | wall | ell | one_side | one_bar | triangle
+pub type Mix = level | straight | block | falling
+pub type Bars = plastic | plateau | glass_fiber | strand | upper_yield
+
+pub fn Shape.layout(self) -> Layout {
+  (outline, bars) = match self {
+    :rectangle => (rectangle(400, 600), points([(60, 60), (340, 540), (340, 60), (60, 540)]))
+    :wall => (rectangle(200, 3000), points([(60, 60), (140, 2940), (60, 1500), (140, 60)]))
+    :ell => (ell(), points([(50, 50), (550, 150), (550, 50), (50, 550), (150, 550)]))
+    :one_side => (rectangle(400, 600), points([(200, 56), (344, 56), (56, 56)]))
+    :one_bar => (rectangle(300, 300), points([(60, 60)]))
+    :triangle => {
+      (Outline(points([(0, 0), (950, 0), (0, 550)])), points([(60, 60), (475, 60), (60, 275)]))
+    }
+  }
+
+  Layout { outline, bars, cover: 20 }
+}
+
+pub fn Mix.concrete(self) -> Concrete {
+  Concrete(knots(match self {
+    :level => [(0.0, 0.0), (0.002, 20.0), (0.0035, 20.0)]
+    :straight => [(0.0, 0.0), (0.001, 20.0)]
+    :block => [(0.0, 0.0), (0.0007, 0.0), (0.000701, 25.0), (0.0035, 25.0)]
+    :falling => [(0.0, 0.0), (0.001, 22.0), (0.002, 30.0), (0.0038, 25.5)]
+  }))
+}
+
+pub fn Bars.steel(self) -> Steel {
+  Steel(knots(match self {
+    :plastic => [(0.0, 0.0), (0.0025, 500.0), (0.05, 500.0)]
+    :plateau => [(0.0, 0.0), (0.0021, 420.0), (0.01, 420.0), (0.04, 546.0), (0.1, 588.0)]
+    :glass_fiber => [(0.0, 0.0), (0.015, 750.0)]
+    :strand => [(0.0, 0.0), (0.008, 1600.0), (0.035, 1860.0)]
+    :upper_yield => [(0.0, 0.0), (0.0023, 460.0), (0.003, 420.0), (0.015, 420.0), (0.08, 560.0)]
+  }))
+}
+
+pub data Drawn { shape: Shape, mix: Mix, bars: Bars }
+
+pub fn Drawn.section(self) -> Section {
+  Section(@shape.layout(), 20, @mix.concrete(), @bars.steel())
+}
