@@ -4,23 +4,13 @@ import vectors { Vec2, vec2, vec3 }
 import ./capacity { find_limit, tolerance }
 import ./roots { find_root }
 import ./section { Forces, Plane, Section }
+import ./slice {
+  Axis, Slice, carries, has_full_share, is_full, is_near_capacity, is_within_capacity, thrust_point,
+}
 
 pub const point_count = 32
 
-pub type Axis = x | y
-
 pub data NoBalance {}
-
-// Whether the load is at the section's capacity: its share is from 99.99% to 100%, to one part in a
-// million.
-pub spec fn is_full(section: Section, load: Forces) -> Bool {
-  find_limit(section, load) is some(limit) and 0.9999 <= limit.share <= 1.000001
-}
-
-// Whether a load case would use from 85% to 101% of the capacity.
-pub spec fn is_near_capacity(section: Section, load: Forces) -> Bool {
-  find_limit(section, load) is some(limit) and 0.85 <= limit.share <= 1.01
-}
 
 // The middle of the line from a curve's point to the next.
 pub spec fn middle_after(points: [Vec2<F64>], i: Int) -> Vec2<F64> {
@@ -39,69 +29,24 @@ pub fn thrust_curve(section: Section, axis: Axis) -> List<Vec2<F64>> {
 
   claim if succeeds {
     every i, point in result {
-      is_near_capacity(section, axis.load(point))
-        and is_near_capacity(section, axis.load(middle_after(result, i)))
+      is_near_capacity(section, Slice.thrust_against(axis).load(point))
+        and is_near_capacity(section, Slice.thrust_against(axis).load(middle_after(result, i)))
     }
   }
 
   // In meters. Any arm gives the same curve, but a typical one spreads the points well.
   arm = if axis is :x { section.size.y / 2000.0 } else { section.size.x / 2000.0 }
   points = trace_loop(
-    angle => thrust_point(section, axis, vec2(arm * angle.sin(), angle.cos())),
+    angle => thrust_point(section, axis, vec2(arm * angle.sin(), angle.cos()))
+      else fail NoBalance {},
     point => point,
   )
-  if section.weakens() and not points.all(point => has_full_share(section, axis.load(point))) {
+  if section.weakens()
+      and not points.all(point => has_full_share(section, Slice.thrust_against(axis).load(point))) {
     fail NoBalance {}
   }
 
   points
-}
-
-fn Axis.load(self, point: Vec2<F64>) -> Forces {
-  match self {
-    :x => Forces { thrust: point.y, mx: point.x, my: 0.0 }
-    :y => Forces { thrust: point.y, mx: 0.0, my: point.x }
-  }
-}
-
-// Where a moment and a thrust that grow together reach the capacity.
-fn thrust_point(section: Section, axis: Axis, way: Vec2<F64>) -> Vec2<F64> {
-  limit = find_limit(section, axis.load(way)) else fail NoBalance {}
-  if not section.weakens() { return way.scale(1.0 / limit.share) }
-  drawn_out(
-    section,
-    vec2(0.0, 0.0),
-    way.scale(aimed_share / limit.share),
-    point => axis.load(point),
-  )
-}
-
-// A share that's over 1 by mere rounding would read 100.1%, so points are put just inside.
-const aimed_share = 1.0 - tolerance
-
-// Finds the capacity on the line from `start` along `way`, whose length is the first guess.
-fn drawn_out(
-  section: Section,
-  start: Vec2<F64>,
-  way: Vec2<F64>,
-  load_at: fn(Vec2<F64>) -> Forces,
-) -> Vec2<F64> {
-  var carried = start
-  _ = find_root(0.0, 1.0, 0.5, tolerance / 4.0, part => {
-    point = start + way.scale(part / (1.0 - part))
-    share = share_of(section, load_at(point)) else return 1.0
-    if share <= 1.0 { carried = point }
-    (share - aimed_share) / (share + aimed_share)
-  })
-
-  carried
-}
-
-// `drawn_out` only proposes, as it also ends where the share jumps past 100%.
-fn has_full_share(section: Section, load: Forces) -> Bool {
-  claim if result { is_full(section, load) }
-
-  find_limit(section, load) is some(limit) and 0.9999 <= limit.share <= 1.000001
 }
 
 // The most that the section carries when it's evenly stretched, and evenly squeezed.
@@ -120,12 +65,6 @@ pub spec fn gives_point(section: Section, plane: Plane, thrust: F64, point: Vec2
     and identical(point, vec2(forces.mx, forces.my))
 }
 
-// Whether a load case at the point would have a share of at most 100%, to one part in a million.
-pub spec fn is_within_capacity(section: Section, thrust: F64, point: Vec2<F64>) -> Bool {
-  load = Forces { thrust, mx: point.x, my: point.y }
-  load.is_zero() or (find_limit(section, load) is some(limit) and limit.share <= 1.000001)
-}
-
 // Returns (mx, my) points at one thrust, or none if that isn't inside `thrust_range`.
 pub fn moment_curve(section: Section, thrust: F64) -> List<Vec2<F64>>? {
   claim if succeeds and result is some(points) and section.weakens() {
@@ -142,13 +81,15 @@ pub fn moment_curve(section: Section, thrust: F64) -> List<Vec2<F64>>? {
 
   // The curve never shows a capacity that a load case would be refused.
   claim if succeeds and result is some(points) {
-    every point in points { is_within_capacity(section, thrust, point) }
+    every point in points {
+      is_within_capacity(section, Slice.moments_at(thrust).load(point))
+    }
   }
 
   claim if succeeds and result is some(points) {
     every i, point in points {
-      is_near_capacity(section, moment_load(thrust, point))
-        and is_near_capacity(section, moment_load(thrust, middle_after(points, i)))
+      is_near_capacity(section, Slice.moments_at(thrust).load(point))
+        and is_near_capacity(section, Slice.moments_at(thrust).load(middle_after(points, i)))
     }
   }
 
@@ -167,7 +108,7 @@ pub fn moment_curve(section: Section, thrust: F64) -> List<Vec2<F64>>? {
     middle += moments(section, plane).scale(1.0 / F64(point_count))
   }
 
-  if not carries(section, moment_load(thrust, middle)) { fail NoBalance {} }
+  if not carries(section, Slice.moments_at(thrust).load(middle)) { fail NoBalance {} }
 
   var points = List<Vec2<F64>>()
   for traced in planes {
@@ -189,7 +130,7 @@ fn peak_curve(section: Section, thrust: F64) -> List<Vec2<F64>> {
 
   even = section.strongest_even(if thrust < 0.0 { -1.0 } else { 1.0 })
   middle = vec2(even.mx, even.my).scale(thrust / even.thrust)
-  if not carries(section, moment_load(thrust, middle)) { fail NoBalance {} }
+  if not carries(section, Slice.moments_at(thrust).load(middle)) { fail NoBalance {} }
 
   // Any moments would do, but typical ones spread the points well.
   (least, greatest) = thrust_range(section)
@@ -197,55 +138,41 @@ fn peak_curve(section: Section, thrust: F64) -> List<Vec2<F64>> {
   points = trace_loop(
     angle => {
       way = vec2(angle.cos(), angle.sin()).times(typical)
-      drawn_out(section, middle, way, point => moment_load(thrust, point))
+      Slice.moments_at(thrust).drawn_out(section, middle, way)
     },
     point => point,
   )
-  if not points.all(point => has_full_share(section, moment_load(thrust, point))) {
+  if not points.all(point => has_full_share(section, Slice.moments_at(thrust).load(point))) {
     fail NoBalance {}
   }
 
   points
 }
 
-fn moment_load(thrust: F64, point: Vec2<F64>) -> Forces {
-  Forces { thrust, mx: point.x, my: point.y }
-}
-
 // The searches only propose, as they also end at a jump past what's wanted.
 fn checked_point(section: Section, thrust: F64, plane: Plane) -> Vec2<F64> {
   claim if succeeds { gives_point(section, plane, thrust, result) }
-  claim if succeeds { is_within_capacity(section, thrust, result) }
+  claim if succeeds {
+    is_within_capacity(section, Slice.moments_at(thrust).load(result))
+  }
 
   (least, greatest) = thrust_range(section)
   is_at_limit = (section.limit_ratio(plane) - 1.0).abs() <= tolerance
   is_balanced = (section.forces(plane).thrust - thrust).abs() <= tolerance * (greatest - least)
   if not (is_at_limit and is_balanced) { fail NoBalance {} }
   point = moments(section, plane)
-  if not carries(section, moment_load(thrust, point)) { fail NoBalance {} }
+  if not carries(section, Slice.moments_at(thrust).load(point)) { fail NoBalance {} }
   point
-}
-
-// Returns none if no balance is found.
-fn share_of(section: Section, load: Forces) -> F64? {
-  // A load of nothing needs no balance, so it never costs a curve.
-  claim if load.is_zero() { result == 0.0 }
-
-  if load.is_zero() { 0.0 } else { find_limit(section, load)?.share }
-}
-
-// A point's share is 1 only to within the searches' tolerances.
-fn carries(section: Section, load: Forces) -> Bool {
-  share_of(section, load) is some(share) and share <= 1.000001
 }
 
 // If the plane's moments would be an overload, finds the limit between them and `middle`.
 fn drawn_in(section: Section, thrust: F64, plane: Plane, middle: Vec2<F64>) -> Plane {
   outer = moments(section, plane)
-  if carries(section, moment_load(thrust, outer)) { return plane }
+  if carries(section, Slice.moments_at(thrust).load(outer)) { return plane }
   var nearest = plane
   _ = find_root(0.0, 1.0, 0.9, tolerance / 10.0, part => {
-    limit = find_limit(section, moment_load(thrust, middle.mix(outer, part))) else return 1.0
+    limit =
+      find_limit(section, Slice.moments_at(thrust).load(middle.mix(outer, part))) else return 1.0
     nearest = limit.plane
     limit.share - 1.0
   })

@@ -3,11 +3,12 @@ import unicode
 import vectors { Vec2, vec2 }
 import ./checks { Finding }
 import ./column { Column, LoadCase }
-import ./curves { Axis }
+import ./curves
 import ./design { Design, Trial, governing_case }
 import ./layout { Millimeters, Misfit }
 import ./plot
 import ./section { Forces, Plane, Section }
+import ./slice { Axis }
 
 // `shown` is the trial whose curves and load cases are given. Its moment curve is at `thrust`, or
 // else at the worst case's.

@@ -1,0 +1,80 @@
+// A flat slice through the loads that a section might be given, and where its capacity lies there.
+import vectors { Vec2, vec2 }
+import ./capacity { find_limit, tolerance }
+import ./roots { find_root }
+import ./section { Forces, Section }
+
+pub type Axis = x | y
+
+// Its points are (moment, thrust) with no moment about the other axis, or (mx, my) at one thrust.
+pub type Slice = thrust_against(Axis) | moments_at(F64)
+
+pub fn Slice.load(self, point: Vec2<F64>) -> Forces {
+  match self {
+    :thrust_against(:x) => Forces { thrust: point.y, mx: point.x, my: 0.0 }
+    :thrust_against(:y) => Forces { thrust: point.y, mx: 0.0, my: point.x }
+    :moments_at(thrust) => Forces { thrust, mx: point.x, my: point.y }
+  }
+}
+
+// Whether the load is at the section's capacity: its share is from 99.99% to 100%, to one part in a
+// million.
+pub spec fn is_full(section: Section, load: Forces) -> Bool {
+  find_limit(section, load) is some(limit) and 0.9999 <= limit.share <= 1.000001
+}
+
+// Whether a load case would use from 85% to 101% of the capacity.
+pub spec fn is_near_capacity(section: Section, load: Forces) -> Bool {
+  find_limit(section, load) is some(limit) and 0.85 <= limit.share <= 1.01
+}
+
+// Whether a load case would have a share of at most 100%, to one part in a million.
+pub spec fn is_within_capacity(section: Section, load: Forces) -> Bool {
+  load.is_zero() or (find_limit(section, load) is some(limit) and limit.share <= 1.000001)
+}
+
+// Returns none if no balance is found.
+fn share_of(section: Section, load: Forces) -> F64? {
+  // A load of nothing needs no balance, so it never costs a curve.
+  claim if load.is_zero() { result == 0.0 }
+
+  if load.is_zero() { 0.0 } else { find_limit(section, load)?.share }
+}
+
+// A point's share is 1 only to within the searches' tolerances.
+pub fn carries(section: Section, load: Forces) -> Bool {
+  claim if result { is_within_capacity(section, load) }
+
+  share_of(section, load) is some(share) and share <= 1.000001
+}
+
+// The searches only propose, as they also end where the share jumps past 100%.
+pub fn has_full_share(section: Section, load: Forces) -> Bool {
+  claim if result { is_full(section, load) }
+
+  share_of(section, load) is some(share) and 0.9999 <= share <= 1.000001
+}
+
+// A share that's over 1 by mere rounding would read 100.1%, so points are put just inside.
+const aimed_share = 1.0 - tolerance
+
+// Proposes the capacity on the line from `start` along `way`, whose length is the first guess.
+pub fn Slice.drawn_out(self, section: Section, start: Vec2<F64>, way: Vec2<F64>) -> Vec2<F64> {
+  var carried = start
+  _ = find_root(0.0, 1.0, 0.5, tolerance / 4.0, part => {
+    point = start + way.scale(part / (1.0 - part))
+    share = share_of(section, @load(point)) else return 1.0
+    if share <= 1.0 { carried = point }
+    (share - aimed_share) / (share + aimed_share)
+  })
+
+  carried
+}
+
+// Proposes where a moment and a thrust that grow together reach the capacity.
+pub fn thrust_point(section: Section, axis: Axis, way: Vec2<F64>) -> Vec2<F64>? {
+  slice = Slice.thrust_against(axis)
+  limit = try find_limit(section, slice.load(way))
+  if not section.weakens() { return way.scale(1.0 / limit.share) }
+  slice.drawn_out(section, vec2(0.0, 0.0), way.scale(aimed_share / limit.share))
+}
