@@ -14,6 +14,7 @@ None.
 8. Adding a member never lowers a case's share, and never makes a failing case pass.
 9. A recommended size never has less than the least steel.
 10. The least steel changes no share, and without it every answer stays as it is.
+11. No curve shows more than 101% of the capacity at a point or at the middle of a line, or less than 85%, unless it says that it's rough.
 
 ## Other rules
 - The thrust and both moments grow together, and the share is the load divided by the capacity in that direction.
@@ -35,6 +36,7 @@ None.
 - A size that fails or is refused reads `FAILS` or `refused`, however little steel it has. Only one that passes can read `too light`.
 - A size with enough steel that fails a load case or doesn't fit is passed over, for the lightest that has enough, fits and passes. If some size has enough but none of those will do, the lightest that passes is shown as `too light`, with exit code 1. The last line is then `No size is recommended: none with enough steel fits and passes every load case.`
 - The moment curve is at the worst case's thrust by default. Where no material's curve falls, a point of it that would be rated as an overload is drawn in towards the curve's middle, until it's at its limit. Where one falls, each point of all three curves would read 100.0% as a load case.
+- A curve's table has four pairs of columns however many points it has, and is read down each in turn.
 - There's no moment curve beyond the most thrust that an evenly stretched or squeezed section carries. With uneven bars, a bent section can carry a little more, so a case can pass at a thrust that has no curve.
 - If a point of a curve can't be balanced, that curve is left out and the report says so. So is a moment curve whose middle is an overload, or one with a point whose share jumps past 100% as it's drawn in or out. The load cases and the exit code don't depend on the curves.
 - A `null` member is no member, but a `null` for `cmx` or `cmy` is refused. So is either of them without a member, even if it's 1.

@@ -1,52 +1,62 @@
 // Capacity curves, which are closed slices through the loads that a section can carry.
 import math { pi, tau }
+import parallel
 import vectors { Vec2, vec2, vec3 }
 import ./capacity { find_limit, tolerance }
+import ./contour { Contour, is_line_near, refined }
 import ./roots { find_root }
 import ./section { Forces, Plane, Section }
 import ./slice {
-  Axis, Slice, carries, has_full_share, is_full, is_near_capacity, is_within_capacity, thrust_point,
+  Axis, Slice, carries, has_full_share, has_near_share, is_full, is_near_capacity,
+  is_within_capacity,
 }
 
-pub const point_count = 32
+// A curve starts with this many points, and gets more only where its lines need them.
+const point_count = 32
 
 pub data NoBalance {}
 
-// The middle of the line from a curve's point to the next.
-pub spec fn middle_after(points: [Vec2<F64>], i: Int) -> Vec2<F64> {
-  points[i].mix(points[if i + 1 == points.size { 0 } else { i + 1 }], 0.5)
+// Whether a load case at each point, and at the middle of each line, would use from 85% to 101% of
+// the capacity.
+pub spec fn stays_near(section: Section, slice: Slice, points: [Vec2<F64>]) -> Bool {
+  (every point in points { is_near_capacity(section, slice.load(point)) })
+    and every i in 0..points.size { is_line_near(section, slice, points, i) }
 }
 
 // Returns (moment, thrust) points with no moment about the other axis. They start at pure
 // compression, and include pure tension and pure bending each way.
-pub fn thrust_curve(section: Section, axis: Axis) -> List<Vec2<F64>> {
+pub fn thrust_curve(section: Section, axis: Axis) -> Contour {
   claim if succeeds and section.weakens() {
-    every point in result {
+    every point in result.points {
       (mx, my) = if axis is :x { (point.x, 0.0) } else { (0.0, point.x) }
       is_full(section, Forces { thrust: point.y, mx, my })
     }
   }
 
-  claim if succeeds {
-    every i, point in result {
-      is_near_capacity(section, Slice.thrust_against(axis).load(point))
-        and is_near_capacity(section, Slice.thrust_against(axis).load(middle_after(result, i)))
-    }
+  claim if succeeds and not result.is_rough {
+    stays_near(section, :thrust_against(axis), result.points)
   }
+
+  slice = Slice.thrust_against(axis)
+  center = vec2(0.0, 0.0)
 
   // In meters. Any arm gives the same curve, but a typical one spreads the points well.
   arm = if axis is :x { section.size.y / 2000.0 } else { section.size.x / 2000.0 }
   points = trace_loop(
-    angle => thrust_point(section, axis, vec2(arm * angle.sin(), angle.cos()))
-      else fail NoBalance {},
+    angle => {
+      point = slice.towards(section, center, vec2(arm * angle.sin(), angle.cos()))
+      if point == center { fail NoBalance {} }
+      point
+    },
     point => point,
   )
-  if section.weakens()
-      and not points.all(point => has_full_share(section, Slice.thrust_against(axis).load(point))) {
+  if section.weakens() and not points.all(point => has_full_share(section, slice.load(point))) {
     fail NoBalance {}
   }
 
-  points
+  are_near = section.weakens() or points.all(point => has_near_share(section, slice.load(point)))
+  curve = refined(section, slice, center, points)
+  Contour { ..curve, is_rough: curve.is_rough or not are_near }
 }
 
 // The most that the section carries when it's evenly stretched, and evenly squeezed.
@@ -66,31 +76,25 @@ pub spec fn gives_point(section: Section, plane: Plane, thrust: F64, point: Vec2
 }
 
 // Returns (mx, my) points at one thrust, or none if that isn't inside `thrust_range`.
-pub fn moment_curve(section: Section, thrust: F64) -> List<Vec2<F64>>? {
-  claim if succeeds and result is some(points) and section.weakens() {
-    every point in points {
+pub fn moment_curve(section: Section, thrust: F64) -> Contour? {
+  // Each point is on the capacity, as a load case finds it or as a turning neutral axis does.
+  claim if succeeds and result is some(curve) {
+    every point in curve.points {
       is_full(section, Forces { thrust, mx: point.x, my: point.y })
+        or (not section.weakens()
+          and any plane: Plane { gives_point(section, plane, thrust, point) })
     }
   }
 
-  claim if succeeds and result is some(points) and not section.weakens() {
-    every point in points {
-      any plane: Plane { gives_point(section, plane, thrust, point) }
+  // No point is a load that would be refused.
+  claim if succeeds and result is some(curve) {
+    every point in curve.points {
+      is_within_capacity(section, Forces { thrust, mx: point.x, my: point.y })
     }
   }
 
-  // The curve never shows a capacity that a load case would be refused.
-  claim if succeeds and result is some(points) {
-    every point in points {
-      is_within_capacity(section, Slice.moments_at(thrust).load(point))
-    }
-  }
-
-  claim if succeeds and result is some(points) {
-    every i, point in points {
-      is_near_capacity(section, Slice.moments_at(thrust).load(point))
-        and is_near_capacity(section, Slice.moments_at(thrust).load(middle_after(points, i)))
-    }
+  claim if succeeds and result is some(curve) and not curve.is_rough {
+    stays_near(section, :moments_at(thrust), curve.points)
   }
 
   (least, greatest) = thrust_range(section)
@@ -108,52 +112,41 @@ pub fn moment_curve(section: Section, thrust: F64) -> List<Vec2<F64>>? {
     middle += moments(section, plane).scale(1.0 / F64(point_count))
   }
 
-  if not carries(section, Slice.moments_at(thrust).load(middle)) { fail NoBalance {} }
+  slice = Slice.moments_at(thrust)
+  if not carries(section, slice.load(middle)) { fail NoBalance {} }
+  points = parallel.map(planes, traced => {
+    checked_point(section, thrust, drawn_in(section, thrust, traced, middle))
+  })
 
-  var points = List<Vec2<F64>>()
-  for traced in planes {
-    points.push(checked_point(section, thrust, drawn_in(section, thrust, traced, middle)))
-  }
-
-  points
+  refined(section, slice, middle, points)
 }
 
 // Where a curve falls, the strain limits may lie beyond the peaks. So each point is found by rating
 // loads, going out from the moments that an evenly strained section has in proportion to its
 // thrust.
-fn peak_curve(section: Section, thrust: F64) -> List<Vec2<F64>> {
-  claim if succeeds {
-    every point in result {
-      is_full(section, Forces { thrust, mx: point.x, my: point.y })
-    }
-  }
-
+fn peak_curve(section: Section, thrust: F64) -> Contour {
+  slice = Slice.moments_at(thrust)
   even = section.strongest_even(if thrust < 0.0 { -1.0 } else { 1.0 })
   middle = vec2(even.mx, even.my).scale(thrust / even.thrust)
-  if not carries(section, Slice.moments_at(thrust).load(middle)) { fail NoBalance {} }
+  if not carries(section, slice.load(middle)) { fail NoBalance {} }
 
   // Any moments would do, but typical ones spread the points well.
   (least, greatest) = thrust_range(section)
   typical = vec2(section.size.y, section.size.x).scale((greatest - least) / 8000.0)
   points = trace_loop(
-    angle => {
-      way = vec2(angle.cos(), angle.sin()).times(typical)
-      Slice.moments_at(thrust).drawn_out(section, middle, way)
-    },
+    angle => slice.towards(section, middle, vec2(angle.cos(), angle.sin()).times(typical)),
     point => point,
   )
-  if not points.all(point => has_full_share(section, Slice.moments_at(thrust).load(point))) {
-    fail NoBalance {}
-  }
-
-  points
+  if not points.all(point => has_full_share(section, slice.load(point))) { fail NoBalance {} }
+  refined(section, slice, middle, points)
 }
 
 // The searches only propose, as they also end at a jump past what's wanted.
 fn checked_point(section: Section, thrust: F64, plane: Plane) -> Vec2<F64> {
   claim if succeeds { gives_point(section, plane, thrust, result) }
   claim if succeeds {
-    is_within_capacity(section, Slice.moments_at(thrust).load(result))
+    load = Slice.moments_at(thrust).load(result)
+    is_within_capacity(section, load) and is_near_capacity(section, load)
   }
 
   (least, greatest) = thrust_range(section)
@@ -161,7 +154,8 @@ fn checked_point(section: Section, thrust: F64, plane: Plane) -> Vec2<F64> {
   is_balanced = (section.forces(plane).thrust - thrust).abs() <= tolerance * (greatest - least)
   if not (is_at_limit and is_balanced) { fail NoBalance {} }
   point = moments(section, plane)
-  if not carries(section, Slice.moments_at(thrust).load(point)) { fail NoBalance {} }
+  limit = find_limit(section, Slice.moments_at(thrust).load(point)) else fail NoBalance {}
+  if not (0.85 <= limit.share <= 1.000001) { fail NoBalance {} }
   point
 }
 

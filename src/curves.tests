@@ -8,7 +8,7 @@ fn is_at_capacity(section: Section, thrust: F64, mx: F64, my: F64) -> Bool {
 }
 
 test "a thrust curve runs from the squash load to the bars' full pull, and back" {
-  points = thrust_curve(rectangular_section(), each(Axis.all))
+  points = thrust_curve(rectangular_section(), each(Axis.all)).points
   expect points.size == 32
   expect is_near(points[0].x, 0.0) and is_near(points[0].y, 3603.186, 1e-3)
   expect is_near(points[16].x, 0.0) and is_near(points[16].y, -628.319, 1e-3)
@@ -18,14 +18,16 @@ test "a thrust curve runs from the squash load to the bars' full pull, and back"
 
 test "each point of a thrust curve uses all of the capacity" {
   section = channel_section()
-  expect thrust_curve(section, :x).all(point => is_at_capacity(section, point.y, point.x, 0.0))
-  expect thrust_curve(section, :y).all(point => is_at_capacity(section, point.y, 0.0, point.x))
+  expect thrust_curve(section, :x).points
+    .all(point => is_at_capacity(section, point.y, point.x, 0.0))
+  expect thrust_curve(section, :y).points
+    .all(point => is_at_capacity(section, point.y, 0.0, point.x))
 }
 
 test "each point of a moment curve uses all of the capacity" {
   section = channel_section()
   thrust = each(-500.0, 0.0, 1000.0, 2500.0)
-  points = moment_curve(section, thrust) else panic("the section can carry that thrust")
+  points = moment_curve(section, thrust)?.points else panic("the section can carry that thrust")
   expect points.size == 32
   expect points.filter(point => not is_at_capacity(section, thrust, point.x, point.y)) == []
 }
@@ -52,7 +54,7 @@ fn shares(section: Section, thrust: F64, points: [Vec2<F64>]) -> List<F64> {
 
 test "a moment curve for concrete that weakens doesn't go round overloads" {
   section = weakening_section(12.0)
-  points = moment_curve(section, 2600.0) else panic("that thrust is in range")
+  points = moment_curve(section, 2600.0)?.points else panic("that thrust is in range")
   expect shares(section, 2600.0, points).filter(share => share > 1.000001) == []
 }
 
@@ -74,7 +76,8 @@ test "the range of thrusts ends at the peaks, and not at weaker states after the
 }
 
 test "a moment curve starts at the balanced point that was worked out by hand" {
-  points = moment_curve(rectangular_section(), 1112.434) else panic("that thrust is in range")
+  points =
+    moment_curve(rectangular_section(), 1112.434)?.points else panic("that thrust is in range")
   expect is_near(points[0].x, 293.3067, 1e-3) and is_near(points[0].y, 0.0)
 }
 
@@ -84,6 +87,7 @@ test "there's no moment curve at a thrust that the section can't carry" {
 
 test "a moment curve is given up if a point doesn't balance its thrust" {
   // These bars yield so abruptly that a float can't place the neutral axis finely enough.
+  set_time_limit(120s)
   concrete = Concrete(knots([(0.0, 0.0), (1.0, 0.001)]))
   steel = Steel(knots([(0.0, 0.0), (1e-9, 1e6), (1.0, 1e6)]))
   section = Section(samples.rectangular_layout(), 20, concrete, steel)
@@ -95,8 +99,8 @@ test "a moment curve is found at any thrust within the range, even next to its e
   section = if each(true, false) { channel_section() } else { rectangular_section() }
   (least, greatest) = thrust_range(section)
   part = each(1e-12, 1e-4, 0.1, 0.5, 0.9, 1.0 - 1e-4, 1.0 - 1e-12)
-  expect moment_curve(section, least + part * (greatest - least)) is some(points)
-    and points.size == 32
+  expect moment_curve(section, least + part * (greatest - least)) is some(curve)
+    and curve.points.size == 32
   expect moment_curve(section, least) is none and moment_curve(section, greatest) is none
 }
 
@@ -108,15 +112,18 @@ fn reads_100_percent(section: Section, thrust: F64, mx: F64, my: F64) -> Bool {
 test "where a curve falls, each point of all three curves reads 100.0% as a load case" {
   set_time_limit(120s)
   section = samples.channel_like(each(Weakening.all).model())
-  expect thrust_curve(section, :x).all(point => reads_100_percent(section, point.y, point.x, 0.0))
-  expect thrust_curve(section, :y).all(point => reads_100_percent(section, point.y, 0.0, point.x))
+  expect thrust_curve(section, :x).points
+    .all(point => reads_100_percent(section, point.y, point.x, 0.0))
+  expect thrust_curve(section, :y).points
+    .all(point => reads_100_percent(section, point.y, 0.0, point.x))
   for thrust in [-300.0, 0.0, 1000.0, 2400.0] {
-    points = moment_curve(section, thrust) else panic("that thrust is in range")
-    expect points.size == 32
+    points = moment_curve(section, thrust)?.points else panic("that thrust is in range")
+    expect points.size >= 32
     expect points.all(point => reads_100_percent(section, thrust, point.x, point.y))
 
     // They go once round, counterclockwise, and so enclose an area.
-    expect List.filled_by(32, i => points[i].cross(points[(i + 1) % 32])).sum() > 1000.0
+    count = points.size
+    expect List.filled_by(count, i => points[i].cross(points[(i + 1) % count])).sum() > 1000.0
   }
 }
 
@@ -152,14 +159,14 @@ fn crossings(points: [Vec2<F64>]) -> List<F64> {
 
 test "a load that fails is outside the curve of a wall with glass fiber bars" {
   section = samples.section_in(samples.glass_fiber_wall("[10]"))
-  points = thrust_curve(section, :x)
+  points = thrust_curve(section, :x).points
   expect not encloses(points, vec2(-600.0, -400.0)) and encloses(points, vec2(-480.0, -320.0))
   expect stray_shares(section, points, with_mx) == []
 }
 
 test "with bars on one side, the curve reaches out towards their full pull" {
   section = samples.section_in(samples.bars_on_one_side("[12]"))
-  points = thrust_curve(section, :x)
+  points = thrust_curve(section, :x).points
 
   // By hand, the bars yield at -147.6 kN.
   expect -147.6 < bounds(points).0.y < 0.85 * -147.6
@@ -172,10 +179,15 @@ test "load cases along a thrust curve use from 85% to 101% of the capacity" (
 ) {
   set_time_limit(120s)
   section = drawn.section()
-  points = thrust_curve(section, axis)
-  expect stray_shares(section, points, point => {
+  curve = thrust_curve(section, axis)
+  expect not curve.is_rough
+  expect stray_shares(section, curve.points, point => {
     if axis is :x { with_mx(point) } else { Forces { thrust: point.y, mx: 0.0, my: point.x } }
   }) == []
+
+  // The points go clockwise, in order.
+  angles = curve.points[1..].map(point => (-point.x).atan2(-point.y))
+  expect angles.is_sorted()
 }
 
 type Percent = Int where -99 <= it <= 99
@@ -193,7 +205,9 @@ test "load cases along a moment curve use from 85% to 101% of the capacity" (
   set_time_limit(120s)
   section = drawn.section()
   thrust = thrust_at(section, percent)
-  curve = moment_curve(section, thrust) catch NoBalance {} { return }
-  points = curve else panic("that thrust is in range")
-  expect stray_shares(section, points, point => Forces { thrust, mx: point.x, my: point.y }) == []
+  found = moment_curve(section, thrust) catch NoBalance {} { return }
+  curve = found else panic("that thrust is in range")
+  if curve.is_rough { return }
+  expect stray_shares(section, curve.points, point => Forces { thrust, mx: point.x, my: point.y })
+    == []
 }

@@ -1088,3 +1088,17 @@ test "a plain rectangle gets its moment curve at zero thrust, with its bars in e
     expect result == run_command("-", input: inputs[1])
   })
 }
+
+test "a wall, and a section with bars on one side, get three curves that aren't rough"
+    with scenarios {
+  (input, exit_code, row) = each(
+    (samples.glass_fiber_wall("[10, 50]"), 1, "10 mm 1100 0.12% 1 113.4% FAILS"),
+    (samples.bars_on_one_side("[12, 40]"), 0, "12 mm 339 0.14% 1 94.9% passes"),
+  )
+  with_tool(() => {
+    result = run_command("-", input: input)
+    expect result.exit_code == exit_code and from_heading(result, "Bar sizes\n")[1] == row
+    expect result.stdout.count("\nN kN ") == 2 and result.stdout.count("\nMy kNm ") == 1
+    expect not result.stdout.contains("rough")
+  })
+}

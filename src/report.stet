@@ -3,6 +3,7 @@ import unicode
 import vectors { Vec2, vec2 }
 import ./checks { Finding }
 import ./column { Column, LoadCase }
+import ./contour { Contour }
 import ./curves
 import ./design { Design, Trial, governing_case }
 import ./layout { Millimeters, Misfit }
@@ -51,39 +52,39 @@ const no_curve = "No balance was found for a part of this curve.\n"
 
 fn thrust_figure(section: Section, axis: Axis) -> Text {
   heading = "thrust N against M{axis.name}\n"
-  points = curves.thrust_curve(section, axis) catch curves.NoBalance {} {
-    return heading + no_curve
-  }
+  curve = curves.thrust_curve(section, axis) catch curves.NoBalance {} { return heading + no_curve }
 
-  heading + figure("M{axis.name} kNm", "N kN", points, none)
+  heading + figure("M{axis.name} kNm", "N kN", curve, none)
 }
 
 // A case's design load is marked if it has one, and if that's at the curve's thrust.
 fn moment_figure(section: Section, thrust: F64, case_number: Int, design_load: Forces?) -> Text {
   heading = "My against Mx at {fixed(thrust)} kN"
-  curve = curves.moment_curve(section, thrust) catch curves.NoBalance {} {
+  found = curves.moment_curve(section, thrust) catch curves.NoBalance {} {
     return "{heading}\n{no_curve}"
   }
 
-  points = curve else {
+  curve = found else {
     (least, greatest) = curves.thrust_range(section)
     return "{heading}\nThere's a curve only between {fixed(least)} and {fixed(greatest)} kN.\n"
   }
 
   if design_load is some(load) and load.thrust == thrust {
     return "{heading}, with case {case_number} as X\n"
-      + figure("Mx kNm", "My kNm", points, vec2(load.mx, load.my))
+      + figure("Mx kNm", "My kNm", curve, vec2(load.mx, load.my))
   }
 
-  "{heading}\n" + figure("Mx kNm", "My kNm", points, none)
+  "{heading}\n" + figure("Mx kNm", "My kNm", curve, none)
 }
 
 const plot_width = 65
 const plot_height = 23
-const points_per_column = 8
+const point_columns = 4
+const rough_note = "Part of this curve is rough, so go by the shares.\n"
 
 // A plot whose axes are labeled at their ends, and then the curve's points in order.
-fn figure(across: Str, up: Str, points: [Vec2<F64>], mark: Vec2<F64>?) -> Text {
+fn figure(across: Str, up: Str, curve: Contour, mark: Vec2<F64>?) -> Text {
+  points = curve.points
   (low, high) = plot.extent(points, mark)
   var rows = List<List<Text>>()
   for line in plot.draw(points, mark, plot_width, plot_height) { rows.push(["", line]) }
@@ -91,10 +92,12 @@ fn figure(across: Str, up: Str, points: [Vec2<F64>], mark: Vec2<F64>?) -> Text {
   rows[plot_height - 1][0] = fixed(low.y)
   (left, right) = (fixed(low.x), "{across} {fixed(high.x)}")
   rows.push(["", left + " {right}".pad_start(plot_width - left.size)])
-  unicode.format_table(rows, [:right, :left]) + "\n" + point_table(across, up, points)
+  note = if curve.is_rough { rough_note } else { "" }
+  note + unicode.format_table(rows, [:right, :left]) + "\n" + point_table(across, up, points)
 }
 
 fn point_table(across: Str, up: Str, points: [Vec2<F64>]) -> Text {
+  points_per_column = points.size.ceil_div(point_columns)
   var rows = List.filled(points_per_column + 1, List<Text>())
   for i, point in points {
     if i % points_per_column == 0 { rows[0].append(["  {across}", up]) }

@@ -23,9 +23,22 @@ test "each table has its own curve's points, for the size that's shown" {
   report = write(given, designed, designed.trials[3], 900.0)
   section = given.section(32)
   at_thrust = curves.moment_curve(section, 900.0) else panic("that thrust is in range")
-  expect printed_points(report, "N against Mx\n") == rounded(curves.thrust_curve(section, :x))
-  expect printed_points(report, "N against My\n") == rounded(curves.thrust_curve(section, :y))
-  expect printed_points(report, "at 900.0 kN\n") == rounded(at_thrust)
+  expect printed_points(report, "N against Mx\n")
+    == rounded(curves.thrust_curve(section, :x).points)
+  expect printed_points(report, "N against My\n")
+    == rounded(curves.thrust_curve(section, :y).points)
+  expect printed_points(report, "at 900.0 kN\n") == rounded(at_thrust.points)
+}
+
+test "a rough curve says so first, and a longer table still goes down its four columns" {
+  points = List.filled_by(34, i => vec2(F64(i), -F64(i)))
+  smooth = figure("Mx kNm", "N kN", Contour { points, is_rough: false }, none)
+  expect figure("Mx kNm", "N kN", Contour { points, is_rough: true }, none)
+    == "Part of this curve is rough, so go by the shares.\n" + smooth
+
+  rows = squeezed_lines(smooth)[26..]
+  expect rows.size == 9 and rows[0] == "0.0 0.0 9.0 -9.0 18.0 -18.0 27.0 -27.0"
+  expect rows[6].ends_with(" 33.0 -33.0") and rows[8] == "8.0 -8.0 17.0 -17.0 26.0 -26.0"
 }
 
 test "a load is marked with its Mx across and its My up" {

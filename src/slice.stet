@@ -1,5 +1,5 @@
 // A flat slice through the loads that a section might be given, and where its capacity lies there.
-import vectors { Vec2, vec2 }
+import vectors { Vec2 }
 import ./capacity { find_limit, tolerance }
 import ./roots { find_root }
 import ./section { Forces, Section }
@@ -55,11 +55,28 @@ pub fn has_full_share(section: Section, load: Forces) -> Bool {
   share_of(section, load) is some(share) and 0.9999 <= share <= 1.000001
 }
 
+pub fn has_near_share(section: Section, load: Forces) -> Bool {
+  claim if result { is_near_capacity(section, load) }
+
+  share_of(section, load) is some(share) and 0.85 <= share <= 1.01
+}
+
 // A share that's over 1 by mere rounding would read 100.1%, so points are put just inside.
 const aimed_share = 1.0 - tolerance
 
-// Proposes the capacity on the line from `start` along `way`, whose length is the first guess.
-pub fn Slice.drawn_out(self, section: Section, start: Vec2<F64>, way: Vec2<F64>) -> Vec2<F64> {
+// Proposes the capacity on the line from `start` along `way`, or else returns `start`. A thrust
+// curve's lines must start at zero.
+pub fn Slice.towards(self, section: Section, start: Vec2<F64>, way: Vec2<F64>) -> Vec2<F64> {
+  if self is :moments_at(_) { return @drawn_out(section, start, way) }
+
+  // Here the whole load grows along the line, so one share says where the capacity is.
+  limit = find_limit(section, @load(way)) else return start
+  if not section.weakens() { return way.scale(1.0 / limit.share) }
+  @drawn_out(section, start, way.scale(aimed_share / limit.share))
+}
+
+// The length of `way` is the first guess.
+fn Slice.drawn_out(self, section: Section, start: Vec2<F64>, way: Vec2<F64>) -> Vec2<F64> {
   var carried = start
   _ = find_root(0.0, 1.0, 0.5, tolerance / 4.0, part => {
     point = start + way.scale(part / (1.0 - part))
@@ -69,12 +86,4 @@ pub fn Slice.drawn_out(self, section: Section, start: Vec2<F64>, way: Vec2<F64>)
   })
 
   carried
-}
-
-// Proposes where a moment and a thrust that grow together reach the capacity.
-pub fn thrust_point(section: Section, axis: Axis, way: Vec2<F64>) -> Vec2<F64>? {
-  slice = Slice.thrust_against(axis)
-  limit = try find_limit(section, slice.load(way))
-  if not section.weakens() { return way.scale(1.0 / limit.share) }
-  slice.drawn_out(section, vec2(0.0, 0.0), way.scale(aimed_share / limit.share))
 }
