@@ -211,3 +211,13 @@ test "load cases along a moment curve use from 85% to 101% of the capacity" (
   expect stray_shares(section, curve.points, point => Forces { thrust, mx: point.x, my: point.y })
     == []
 }
+
+test "an L with hot-rolled steel has a moment curve under uplift" {
+  section = samples.section_in(samples.hot_rolled_ell("[25]"))
+  curve = moment_curve(section, -350.0) else panic("that thrust is in range")
+  found = crossings(curve.points) + crossings(curve.points.map(point => vec2(point.y, point.x)))
+  expect not curve.is_rough and found.size == 4
+
+  // The lines between the points cut a little off the curve.
+  for i, moment in [-325.6, 176.3, -520.5, 362.0] { expect is_near(found[i] / moment, 1.0, 0.02) }
+}

@@ -1089,11 +1089,12 @@ test "a plain rectangle gets its moment curve at zero thrust, with its bars in e
   })
 }
 
-test "a wall, and a section with bars on one side, get three curves that aren't rough"
+test "a wall, an L and a section with bars on one side get three curves that aren't rough"
     with scenarios {
   (input, exit_code, row) = each(
     (samples.glass_fiber_wall("[10, 50]"), 1, "10 mm 1100 0.12% 1 113.4% FAILS"),
     (samples.bars_on_one_side("[12, 40]"), 0, "12 mm 339 0.14% 1 94.9% passes"),
+    (samples.hot_rolled_ell("[25, 50]"), 0, "25 mm 2945 0.71% 1 51.8% passes"),
   )
   with_tool(() => {
     result = run_command("-", input: input)
