@@ -221,3 +221,32 @@ test "an L with hot-rolled steel has a moment curve under uplift" {
   // The lines between the points cut a little off the curve.
   for i, moment in [-325.6, 176.3, -520.5, 362.0] { expect is_near(found[i] / moment, 1.0, 0.02) }
 }
+
+// Any strain within the limits gives a load that may pass. If it does, it needs a curve round it.
+test "there's a moment curve at the thrust of any load that passes" (
+  drawn: Drawn,
+  a: Percent,
+  b: Percent,
+  c: Percent,
+) {
+  set_time_limit(120s)
+  if (a, b, c) == (0, 0, 0) { return }
+  section = drawn.section()
+  load = section.forces(section.limit_plane(vec3(F64(a), F64(b), F64(c)))).divided_by(1.005)
+  if rate(section, load).passes() { expect moment_curve(section, load.thrust) succeeds }
+}
+
+test "each shape has a moment curve under uplift, with steel that has a yield plateau" {
+  set_time_limit(120s)
+  section = Drawn { shape: each(samples.Shape.all), mix: :straight, bars: :plateau }.section()
+  expect moment_curve(section, thrust_at(section, each(-15, -85))) is not none
+}
+
+test "there's a moment curve where only loads that bend the section pass" {
+  // Here the moments that go with an even squeeze are an overload, at 100.8%.
+  set_time_limit(120s)
+  section = Drawn { shape: :triangle, mix: :block, bars: :strand }.section()
+  curve = moment_curve(section, 6904.0) else panic("that thrust is in range")
+  expect not curve.is_rough
+  expect stray_shares(section, curve.points, point => Slice.moments_at(6904.0).load(point)) == []
+}
