@@ -35,10 +35,11 @@ None.
 - If no size passes, the curves and cases are shown for the size whose worst case is least bad.
 - A size that fails or is refused reads `FAILS` or `refused`, however little steel it has. Only one that passes can read `too light`.
 - A size with enough steel that fails a load case or doesn't fit is passed over, for the lightest that has enough, fits and passes. If some size has enough but none of those will do, the lightest that passes is shown as `too light`, with exit code 1. The last line is then `No size is recommended: none with enough steel fits and passes every load case.`
-- The moment curve is at the worst case's thrust by default. Where no material's curve falls, a point of it that would be rated as an overload is drawn in towards the curve's middle, until it's at its limit. Where one falls, each point of all three curves would read 100.0% as a load case.
+- The moment curve is at the worst case's thrust by default. Where no material's curve falls, a point of it that would be rated as an overload is drawn in towards the curve's middle, until it's at its limit. Where one falls, each point of a curve that isn't rough would read 100.0% as a load case.
 - A curve's table has four pairs of columns however many points it has, and is read down each in turn.
 - There's no moment curve beyond the most thrust that an evenly stretched or squeezed section carries. With uneven bars, a bent section can carry a little more, so a case can pass at a thrust that has no curve.
-- If a point of a curve can't be balanced, that curve is left out and the report says so. So is a moment curve whose middle is an overload, or one with a point whose share jumps past 100% as it's drawn in or out. The load cases and the exit code don't depend on the curves.
+- If a point of a thrust curve can't be balanced, that curve is left out and the report says so. So is a moment curve at a thrust where no load is found to pass, or where a quarter of the loads that are tried have no balance. The load cases and the exit code don't depend on the curves.
+- Where the share jumps past 100% and no point can be put on the capacity, the curve is rough, and its point there is the last load that passes.
 - A `null` member is no member, but a `null` for `cmx` or `cmy` is refused. So is either of them without a member, even if it's 1.
 - Parts of a member's load aren't checked: each check's design load is rated along a straight line from nothing.
 - A case that buckles has no check, design moments, axis or X. For the worst case and the nearest miss, buckling is worse than any share or `no balance`, and ranks by the thrust divided by the buckling thrust.

@@ -8,7 +8,7 @@ import ./roots { find_root }
 import ./section { Forces, Plane, Section }
 import ./slice {
   Axis, Slice, carries, has_full_share, has_near_share, is_full, is_near_capacity,
-  is_within_capacity,
+  is_within_capacity, share_of,
 }
 
 // A curve starts with this many points, and gets more only where its lines need them.
@@ -39,12 +39,9 @@ pub fn thrust_curve(section: Section, axis: Axis) -> Contour {
 
   slice = Slice.thrust_against(axis)
   center = vec2(0.0, 0.0)
-
-  // In meters. Any arm gives the same curve, but a typical one spreads the points well.
-  arm = if axis is :x { section.size.y / 2000.0 } else { section.size.x / 2000.0 }
   points = trace_loop(
     angle => {
-      point = slice.towards(section, center, vec2(arm * angle.sin(), angle.cos()))
+      point = slice.towards(section, center, typical_way(section, slice, angle))
       if point == center { fail NoBalance {} }
       point
     },
@@ -78,7 +75,7 @@ pub spec fn gives_point(section: Section, plane: Plane, thrust: F64, point: Vec2
 // Returns (mx, my) points at one thrust, or none if that isn't inside `thrust_range`.
 pub fn moment_curve(section: Section, thrust: F64) -> Contour? {
   // Each point is on the capacity, as a load case finds it or as a turning neutral axis does.
-  claim if succeeds and result is some(curve) {
+  claim if succeeds and result is some(curve) and not curve.is_rough {
     every point in curve.points {
       is_full(section, Forces { thrust, mx: point.x, my: point.y })
         or (not section.weakens()
@@ -86,7 +83,7 @@ pub fn moment_curve(section: Section, thrust: F64) -> Contour? {
     }
   }
 
-  // No point is a load that would be refused.
+  // No point is a load that would be refused, even on a rough curve.
   claim if succeeds and result is some(curve) {
     every point in curve.points {
       is_within_capacity(section, Forces { thrust, mx: point.x, my: point.y })
@@ -99,9 +96,114 @@ pub fn moment_curve(section: Section, thrust: F64) -> Contour? {
 
   (least, greatest) = thrust_range(section)
   if not (least < thrust < greatest) { return none }
-  if section.weakens() { return peak_curve(section, thrust) }
+  slice = Slice.moments_at(thrust)
+  center = carried_moments(section, thrust) else fail NoBalance {}
+  if not can_balance(section, slice, center) { fail NoBalance {} }
 
-  // The neutral axis turns through a full circle.
+  // Where a curve falls, the strain limits may lie beyond the peaks.
+  if not section.weakens() and turned_curve(section, thrust) is some(curve) { return curve }
+  rated_curve(section, slice, center)
+}
+
+// A way out from a curve's center. Any would give the same curve, but ones of a typical size and
+// shape spread the points well.
+fn typical_way(section: Section, slice: Slice, angle: F64) -> Vec2<F64> {
+  match slice {
+    :thrust_against(axis) => {
+      arm = if axis is :x { section.size.y / 2000.0 } else { section.size.x / 2000.0 }  // in meters
+      vec2(arm * angle.sin(), angle.cos())
+    }
+    :moments_at(_) => {
+      (least, greatest) = thrust_range(section)
+      typical = vec2(section.size.y, section.size.x).scale((greatest - least) / 8000.0)
+      vec2(angle.cos(), angle.sin()).times(typical)
+    }
+  }
+}
+
+const trial_count = 16
+
+// Rates loads at even steps round `center`. `size` is a part of a typical way.
+fn shares_around(
+  section: Section,
+  slice: Slice,
+  center: Vec2<F64>,
+  size: F64,
+) -> List<(Vec2<F64>, F64?)> {
+  parallel.filled_by(trial_count, i => {
+    point = center + typical_way(section, slice, tau * F64(i) / F64(trial_count)).scale(size)
+    (point, share_of(section, slice.load(point)))
+  })
+}
+
+// A few loads with no balance only make a curve rough. But there's no telling where it runs if a
+// quarter have none, as with materials that are all but rigid.
+fn can_balance(section: Section, slice: Slice, center: Vec2<F64>) -> Bool {
+  shares_around(section, slice, center, 1.0).count(((_, share)) => share is none) < trial_count / 4
+}
+
+// Moments that the section carries at that thrust. Those of an evenly strained section nearly
+// always are. But near the greatest thrust it may have to bend, and so the least share is searched
+// for.
+fn carried_moments(section: Section, thrust: F64) -> Vec2<F64>? {
+  slice = Slice.moments_at(thrust)
+  even = section.strongest_even(if thrust < 0.0 { -1.0 } else { 1.0 })
+  var best = vec2(even.mx, even.my).scale(thrust / even.thrust)
+  if carries(section, slice.load(best)) { return best }
+
+  var least = share_of(section, slice.load(best)) else F64.infinity(), step = 1.0 / 16.0
+  while step > 1e-4 {
+    had = least
+    for (point, rated) in shares_around(section, slice, best, step) {
+      if rated is some(share) and share < least { (best, least) = (point, share) }
+    }
+
+    if not (least < (1.0 - 1e-5) * had) { step /= 2.0 }
+  }
+
+  if carries(section, slice.load(best)) { best } else { none }
+}
+
+// Finds each point by rating loads, going out from `center`.
+fn rated_curve(section: Section, slice: Slice, center: Vec2<F64>) -> Contour {
+  proposed = trace_loop(
+    angle => slice.towards(section, center, typical_way(section, slice, angle)),
+    point => point,
+  )
+  found = parallel.filled_by(proposed.size, i => full_point(section, slice, center, proposed, i))
+  points = found.filter_map(point => point)
+  if points.size == proposed.size { return refined(section, slice, center, points) }
+
+  // Where the share jumps past 100%, the last load that passes still shows the curve's shape.
+  passing =
+    parallel.filter(proposed, point => point != center and carries(section, slice.load(point)))
+  Contour { ..refined(section, slice, center, passing), is_rough: true }
+}
+
+// A proposed point, if it's on the capacity. A jump is often narrow, so if it's at one, this looks
+// a little way towards each of its neighbors.
+fn full_point(
+  section: Section,
+  slice: Slice,
+  center: Vec2<F64>,
+  proposed: [Vec2<F64>],
+  i: Size,
+) -> Vec2<F64>? {
+  claim if result is some(point) { is_full(section, slice.load(point)) }
+
+  if has_full_share(section, slice.load(proposed[i])) { return proposed[i] }
+  for side in [1, -1] {
+    aside = proposed[i].mix(proposed[(i + side).floor_mod(proposed.size)], 0.4)
+    point = slice.towards(section, center, aside - center)
+    if has_full_share(section, slice.load(point)) { return point }
+  }
+
+  none
+}
+
+// Turns the neutral axis through a full circle, which is quicker than rating loads. Returns none if
+// some point can't be put on the capacity that way.
+fn turned_curve(section: Section, thrust: F64) -> Contour? {
   planes =
     trace_loop(tilt => plane_at_thrust(section, thrust, tilt), plane => moments(section, plane))
 
@@ -113,31 +215,13 @@ pub fn moment_curve(section: Section, thrust: F64) -> Contour? {
   }
 
   slice = Slice.moments_at(thrust)
-  if not carries(section, slice.load(middle)) { fail NoBalance {} }
+  if not carries(section, slice.load(middle)) { return none }
   points = parallel.map(planes, traced => {
     checked_point(section, thrust, drawn_in(section, thrust, traced, middle))
-  })
+  }) catch NoBalance {} {
+    return none
+  }
 
-  refined(section, slice, middle, points)
-}
-
-// Where a curve falls, the strain limits may lie beyond the peaks. So each point is found by rating
-// loads, going out from the moments that an evenly strained section has in proportion to its
-// thrust.
-fn peak_curve(section: Section, thrust: F64) -> Contour {
-  slice = Slice.moments_at(thrust)
-  even = section.strongest_even(if thrust < 0.0 { -1.0 } else { 1.0 })
-  middle = vec2(even.mx, even.my).scale(thrust / even.thrust)
-  if not carries(section, slice.load(middle)) { fail NoBalance {} }
-
-  // Any moments would do, but typical ones spread the points well.
-  (least, greatest) = thrust_range(section)
-  typical = vec2(section.size.y, section.size.x).scale((greatest - least) / 8000.0)
-  points = trace_loop(
-    angle => slice.towards(section, middle, vec2(angle.cos(), angle.sin()).times(typical)),
-    point => point,
-  )
-  if not points.all(point => has_full_share(section, slice.load(point))) { fail NoBalance {} }
   refined(section, slice, middle, points)
 }
 

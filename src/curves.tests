@@ -205,7 +205,13 @@ test "load cases along a moment curve use from 85% to 101% of the capacity" (
   set_time_limit(120s)
   section = drawn.section()
   thrust = thrust_at(section, percent)
-  found = moment_curve(section, thrust) catch NoBalance {} { return }
+
+  // Next to the greatest thrust, it may be that no load passes.
+  found = moment_curve(section, thrust) catch NoBalance {} {
+    expect percent > 90
+    return
+  }
+
   curve = found else panic("that thrust is in range")
   if curve.is_rough { return }
   expect stray_shares(section, curve.points, point => Forces { thrust, mx: point.x, my: point.y })
@@ -239,7 +245,8 @@ test "there's a moment curve at the thrust of any load that passes" (
 test "each shape has a moment curve under uplift, with steel that has a yield plateau" {
   set_time_limit(120s)
   section = Drawn { shape: each(samples.Shape.all), mix: :straight, bars: :plateau }.section()
-  expect moment_curve(section, thrust_at(section, each(-15, -85))) is not none
+  expect moment_curve(section, thrust_at(section, each(-15, -85))) is some(curve)
+    and curve.points.size >= 32
 }
 
 test "there's a moment curve where only loads that bend the section pass" {

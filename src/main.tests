@@ -1103,3 +1103,16 @@ test "a wall, an L and a section with bars on one side get three curves that are
     expect not result.stdout.contains("rough")
   })
 }
+
+test "a moment curve whose share jumps is drawn, and says under its title that it's rough"
+    with scenarios {
+  set_time_limit(120s)
+  input = samples.hot_rolled_ell("[25]")
+  with_tool(() => {
+    result = run_command("- --thrust -1075", input: input)
+    lines = from_heading(result, "My against Mx at -1075.0 kN\n")
+    expect lines[0] == "Part of this curve is rough, so go by the shares."
+    expect lines[1].starts_with("My kNm ") and result.stdout.count("rough") == 1
+    expect result.exit_code == 0
+  })
+}

@@ -34,7 +34,7 @@ pub spec fn is_within_capacity(section: Section, load: Forces) -> Bool {
 }
 
 // Returns none if no balance is found.
-fn share_of(section: Section, load: Forces) -> F64? {
+pub fn share_of(section: Section, load: Forces) -> F64? {
   // A load of nothing needs no balance, so it never costs a curve.
   claim if load.is_zero() { result == 0.0 }
 
