@@ -257,3 +257,25 @@ test "there's a moment curve where only loads that bend the section pass" {
   expect not curve.is_rough
   expect stray_shares(section, curve.points, point => Slice.moments_at(6904.0).load(point)) == []
 }
+
+// The rectangle with bars that are all but rigid, listed in that order.
+fn rigid_rectangle(order: [Size], yield_strain: F64) -> Section {
+  layout = samples.rectangular_layout()
+  Section(
+    Layout { ..layout, bars: order.map(i => layout.bars[i]) },
+    20,
+    Concrete(knots([(0.0, 0.0), (1.0, 0.001)])),
+    Steel(knots([(0.0, 0.0), (yield_strain, 1e6), (1.0, 1e6)])),
+  )
+}
+
+fn has_thrust_curve(section: Section, axis: Axis) -> Bool {
+  _ = thrust_curve(section, axis) catch NoBalance {} { return false }
+  true
+}
+
+test "where rounding decides which loads balance, the bars' order doesn't decide what's drawn" {
+  set_time_limit(120s)
+  expect has_thrust_curve(rigid_rectangle([0, 1, 2, 3], 3e-9), :y)
+    == has_thrust_curve(rigid_rectangle([1, 3, 2, 0], 3e-9), :y)
+}
