@@ -311,3 +311,11 @@ pub fn bounds(points: [Vec2<F64>]) -> (Vec2<F64>, Vec2<F64>) {
   for point in points { (low, high) = (low.min(point), high.max(point)) }
   (low, high)
 }
+
+// Whether a curve is drawn doesn't depend on the order of the bars.
+pub proof fn order_of_bars_loses_no_curve(a: Section, b: Section, axis: Axis, thrust: F64) {
+  require identical(a.with_sorted_bars(), b.with_sorted_bars())
+
+  claim (thrust_curve(a, axis) succeeds) == (thrust_curve(b, axis) succeeds)
+  claim (moment_curve(a, thrust) succeeds) == (moment_curve(b, thrust) succeeds)
+}

@@ -72,6 +72,12 @@ pub fn Section.new(
   }
 }
 
+// The bars' forces are added up in their order, which changes the rounding. This section is the
+// same, down to that, however they were listed.
+pub fn Section.with_sorted_bars(self) -> Section {
+  Section { ..self, bars: @bars.sorted_by(bar => (bar.x, bar.y)) }
+}
+
 // In kNm². `xx` resists Mx, `yy` resists My, and `xy` couples the two.
 pub data Stiffness { xx: F64, yy: F64, xy: F64 }
 

@@ -44,6 +44,17 @@ test "a drawing that's moved, reversed or begun at another corner gives the very
   expect is_near(moved.centroid.y - drawn.centroid.y, 3.001 * F64(y))
 }
 
+test "with its bars sorted, a section is the very same in whatever order they were listed" (
+  swaps: List<(u8, u8)>,
+) {
+  corners = points(fiber_model.channel_corners)
+  bars = points(fiber_model.channel().bars)
+  var shuffled = copy bars
+  for (a, b) in swaps { shuffled.swap(Int(a) % bars.size, Int(b) % bars.size) }
+  expect section_moved_by(corners, shuffled, 0, 0).with_sorted_bars()
+    == section_moved_by(corners, bars, 0, 0).with_sorted_bars()
+}
+
 fn section_moved_by(corners: [Point], bars: [Point], x: Int, y: Int) -> Section {
   layout = Layout {
     outline: Outline(corners.map(corner => Point { x: corner.x + x, y: corner.y + y })),
