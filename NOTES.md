@@ -15,6 +15,7 @@ None.
 9. A recommended size never has less than the least steel.
 10. The least steel changes no share, and without it every answer stays as it is.
 11. No curve shows more than 101% of the capacity at a point or at the middle of a line, or less than 85%, unless it says that it's rough.
+12. Whether a curve is drawn doesn't depend on the order of my bars.
 
 ## Other rules
 - The thrust and both moments grow together, and the share is the load divided by the capacity in that direction.
@@ -38,8 +39,8 @@ None.
 - The moment curve is at the worst case's thrust by default. Where no material's curve falls, a point of it that would be rated as an overload is drawn in towards the curve's middle, until it's at its limit. Where one falls, each point of a curve that isn't rough would read 100.0% as a load case.
 - A curve's table has four pairs of columns however many points it has, and is read down each in turn.
 - There's no moment curve beyond the most thrust that an evenly stretched or squeezed section carries. With uneven bars, a bent section can carry a little more, so a case can pass at a thrust that has no curve.
-- If a point of a thrust curve can't be balanced, that curve is left out and the report says so. So is a moment curve at a thrust where no load is found to pass, or where a quarter of the loads that are tried have no balance. The load cases and the exit code don't depend on the curves.
-- Where the share jumps past 100% and no point can be put on the capacity, the curve is rough, and its point there is the last load that passes.
+- A curve is left out, and the report says so, if a quarter of the loads that are tried round it have no balance. So is a moment curve at a thrust where no load is found to pass. The load cases and the exit code don't depend on the curves.
+- Where the share jumps past 100% and no point can be put on the capacity, the curve is rough, and its point there is the last load that passes. A line whose middle has no balance is rough too.
 - A `null` member is no member, but a `null` for `cmx` or `cmy` is refused. So is either of them without a member, even if it's 1.
 - Parts of a member's load aren't checked: each check's design load is rated along a straight line from nothing.
 - A case that buckles has no check, design moments, axis or X. For the worst case and the nearest miss, buckling is worse than any share or `no balance`, and ranks by the thrust divided by the buckling thrust.

@@ -26,7 +26,7 @@ pub spec fn stays_near(section: Section, slice: Slice, points: [Vec2<F64>]) -> B
 // Returns (moment, thrust) points with no moment about the other axis. They start at pure
 // compression, and include pure tension and pure bending each way.
 pub fn thrust_curve(section: Section, axis: Axis) -> Contour {
-  claim if succeeds and section.weakens() {
+  claim if succeeds and not result.is_rough and section.weakens() {
     every point in result.points {
       (mx, my) = if axis is :x { (point.x, 0.0) } else { (0.0, point.x) }
       is_full(section, Forces { thrust: point.y, mx, my })
@@ -38,22 +38,8 @@ pub fn thrust_curve(section: Section, axis: Axis) -> Contour {
   }
 
   slice = Slice.thrust_against(axis)
-  center = vec2(0.0, 0.0)
-  points = trace_loop(
-    angle => {
-      point = slice.towards(section, center, typical_way(section, slice, angle))
-      if point == center { fail NoBalance {} }
-      point
-    },
-    point => point,
-  )
-  if section.weakens() and not points.all(point => has_full_share(section, slice.load(point))) {
-    fail NoBalance {}
-  }
-
-  are_near = section.weakens() or points.all(point => has_near_share(section, slice.load(point)))
-  curve = refined(section, slice, center, points)
-  Contour { ..curve, is_rough: curve.is_rough or not are_near }
+  center = center_to_draw_round(section.with_sorted_bars(), slice) else fail NoBalance {}
+  rated_curve(section, slice, center)
 }
 
 // The most that the section carries when it's evenly stretched, and evenly squeezed.
@@ -94,15 +80,43 @@ pub fn moment_curve(section: Section, thrust: F64) -> Contour? {
     stays_near(section, :moments_at(thrust), curve.points)
   }
 
-  (least, greatest) = thrust_range(section)
+  sorted = section.with_sorted_bars()
+  (least, greatest) = thrust_range(sorted)
   if not (least < thrust < greatest) { return none }
   slice = Slice.moments_at(thrust)
-  center = carried_moments(section, thrust) else fail NoBalance {}
-  if not can_balance(section, slice, center) { fail NoBalance {} }
+  center = center_to_draw_round(sorted, slice) else fail NoBalance {}
 
   // Where a curve falls, the strain limits may lie beyond the peaks.
   if not section.weakens() and turned_curve(section, thrust) is some(curve) { return curve }
-  rated_curve(section, slice, center)
+
+  // The section's own center differs by rounding, which can break a tie between two gaps.
+  rated_curve(section, slice, carried_moments(section, thrust) else center)
+}
+
+// Whether a curve is drawn doesn't depend on the order of the bars.
+pub proof fn order_of_bars_loses_no_curve(a: Section, b: Section, axis: Axis, thrust: F64) {
+  require identical(a.with_sorted_bars(), b.with_sorted_bars())
+
+  claim if thrust_curve(a, axis) returns _ { not (thrust_curve(b, axis) fails NoBalance {}) }
+  claim if moment_curve(a, thrust) returns _ { not (moment_curve(b, thrust) fails NoBalance {}) }
+  claim if moment_curve(a, thrust) returns first and moment_curve(b, thrust) returns second {
+    (first is none) == (second is none)
+  }
+}
+
+// A load that the section carries, or none if the curve is to be left out. Rounding can decide
+// that, so it's asked of the section with its bars sorted. The points come from the section as it
+// was given, as a load case's share does.
+fn center_to_draw_round(sorted: Section, slice: Slice) -> Vec2<F64>? {
+  center = match slice {
+    :thrust_against(_) => vec2(0.0, 0.0)
+    :moments_at(thrust) => try carried_moments(sorted, thrust)
+  }
+
+  // A few loads with no balance only make a curve rough. But there's no telling where it runs if a
+  // quarter have none, as with materials that are all but rigid.
+  unbalanced = shares_around(sorted, slice, center, 1.0).count(((_, share)) => share is none)
+  if unbalanced < trial_count / 4 { center } else { none }
 }
 
 // A way out from a curve's center. Any would give the same curve, but ones of a typical size and
@@ -136,12 +150,6 @@ fn shares_around(
   })
 }
 
-// A few loads with no balance only make a curve rough. But there's no telling where it runs if a
-// quarter have none, as with materials that are all but rigid.
-fn can_balance(section: Section, slice: Slice, center: Vec2<F64>) -> Bool {
-  shares_around(section, slice, center, 1.0).count(((_, share)) => share is none) < trial_count / 4
-}
-
 // Moments that the section carries at that thrust. Those of an evenly strained section nearly
 // always are. But near the greatest thrust it may have to bend, and so the least share is searched
 // for.
@@ -166,11 +174,20 @@ fn carried_moments(section: Section, thrust: F64) -> Vec2<F64>? {
 
 // Finds each point by rating loads, going out from `center`.
 fn rated_curve(section: Section, slice: Slice, center: Vec2<F64>) -> Contour {
+  claim if slice is :moments_at(_) {
+    every point in result.points { is_within_capacity(section, slice.load(point)) }
+  }
+
+  claim if not result.is_rough { stays_near(section, slice, result.points) }
+  claim if not result.is_rough and (slice is :moments_at(_) or section.weakens()) {
+    every point in result.points { is_full(section, slice.load(point)) }
+  }
+
   proposed = trace_loop(
     angle => slice.towards(section, center, typical_way(section, slice, angle)),
     point => point,
   )
-  found = parallel.filled_by(proposed.size, i => full_point(section, slice, center, proposed, i))
+  found = parallel.filled_by(proposed.size, i => placed_point(section, slice, center, proposed, i))
   points = found.filter_map(point => point)
   if points.size == proposed.size { return refined(section, slice, center, points) }
 
@@ -182,28 +199,50 @@ fn rated_curve(section: Section, slice: Slice, center: Vec2<F64>) -> Contour {
 
 // A proposed point, if it's on the capacity. A jump is often narrow, so if it's at one, this looks
 // a little way towards each of its neighbors.
-fn full_point(
+fn placed_point(
   section: Section,
   slice: Slice,
   center: Vec2<F64>,
   proposed: [Vec2<F64>],
   i: Size,
 ) -> Vec2<F64>? {
-  claim if result is some(point) { is_full(section, slice.load(point)) }
+  claim if result is some(point) { is_placed(section, slice, point) }
 
-  if has_full_share(section, slice.load(proposed[i])) { return proposed[i] }
+  if is_placed(section, slice, proposed[i]) { return proposed[i] }
   for side in [1, -1] {
     aside = proposed[i].mix(proposed[(i + side).floor_mod(proposed.size)], 0.4)
     point = slice.towards(section, center, aside - center)
-    if has_full_share(section, slice.load(point)) { return point }
+    if is_placed(section, slice, point) { return point }
   }
 
   none
 }
 
+// Where no material's curve falls, a thrust curve's point is a limit that was found along its own
+// load. So it needs only to be near the capacity when it's rated again.
+fn is_placed(section: Section, slice: Slice, point: Vec2<F64>) -> Bool {
+  is_a_limit = slice is :thrust_against(_) and not section.weakens()
+  load = slice.load(point)
+  if is_a_limit { has_near_share(section, load) } else { has_full_share(section, load) }
+}
+
 // Turns the neutral axis through a full circle, which is quicker than rating loads. Returns none if
 // some point can't be put on the capacity that way.
 fn turned_curve(section: Section, thrust: F64) -> Contour? {
+  claim if result is some(curve) {
+    every point in curve.points {
+      load = Slice.moments_at(thrust).load(point)
+      is_within_capacity(section, load)
+        and is_near_capacity(section, load)
+        and (is_full(section, load)
+          or any plane: Plane { gives_point(section, plane, thrust, point) })
+    }
+  }
+
+  claim if result is some(curve) and not curve.is_rough {
+    stays_near(section, :moments_at(thrust), curve.points)
+  }
+
   planes =
     trace_loop(tilt => plane_at_thrust(section, thrust, tilt), plane => moments(section, plane))
 
@@ -310,12 +349,4 @@ pub fn bounds(points: [Vec2<F64>]) -> (Vec2<F64>, Vec2<F64>) {
   var low = vec2(0.0, 0.0), high = vec2(0.0, 0.0)
   for point in points { (low, high) = (low.min(point), high.max(point)) }
   (low, high)
-}
-
-// Whether a curve is drawn doesn't depend on the order of the bars.
-pub proof fn order_of_bars_loses_no_curve(a: Section, b: Section, axis: Axis, thrust: F64) {
-  require identical(a.with_sorted_bars(), b.with_sorted_bars())
-
-  claim (thrust_curve(a, axis) succeeds) == (thrust_curve(b, axis) succeeds)
-  claim (moment_curve(a, thrust) succeeds) == (moment_curve(b, thrust) succeeds)
 }
