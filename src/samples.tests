@@ -1,4 +1,5 @@
 // Sample inputs and helpers that several modules' tests share.
+import random
 import ./capacity { Rating }
 import ./checks { Checked, Finding }
 import ./column
@@ -202,4 +203,17 @@ pub data Drawn { shape: Shape, mix: Mix, bars: Bars }
 
 pub fn Drawn.section(self) -> Section {
   Section(@shape.layout(), 20, @mix.concrete(), @bars.steel())
+}
+
+// 1000 points with a peak of 30 MPa, as a testing machine logs them. They're up to 0.05 MPa off: by
+// turns up and down if the seed is 0, and otherwise at random.
+pub fn measured_concrete(seed: u8) -> Concrete {
+  var rng = random.new(u64(seed)), pairs: List<(F64, F64)> = [(0.0, 0.0)]
+  for i in 1..=1000 {
+    x = 1.75 * F64(i) / 1000.0
+    error = if seed == 0 { F64(1 - i % 2 * 2) } else { 2.0 * rng.float() - 1.0 }
+    pairs.push((0.002 * x, 60.0 * x / (1.0 + x * x) + 0.05 * error))
+  }
+
+  Concrete(knots(pairs), 0.002)
 }

@@ -1,0 +1,26 @@
+import vectors { vec3 }
+import ./samples { measured_concrete }
+
+type Step = Int where -100 <= it <= 100
+
+fn measured_section(seed: u8) -> Section {
+  Section(samples.rectangular_layout(), 20, measured_concrete(seed), samples.plastic_steel())
+}
+
+// Its moments are large enough to bend the section well.
+fn bending_load(thrust: Step, angle: Step) -> Vec3<F64> {
+  vec3(F64(angle).cos(), F64(angle).sin(), 2.0 + F64(thrust) / 100.0).normalize_or_zero()
+}
+
+test "a bent section's way to its peak doesn't go through every wiggle of a measured curve" (
+  seed: u8,
+  thrust: Step,
+  angle: Step,
+) {
+  set_time_limit(120s)
+  ascent =
+    ascend(measured_section(seed), bending_load(thrust, angle)) else panic("no balance was found")
+
+  // A smooth curve takes about 50 stages. Passing each of these falls would take over 800.
+  expect ascent.stages.size < 500
+}
