@@ -6,8 +6,9 @@ pub type Stress = F64 where 0.0 <= it <= 1e6, "a stress must be from 0 to 1,000,
 
 pub data Knot { strain: Strain, stress: Stress }
 
-// The strains between which a curve's stress keeps falling.
-pub data Fall { from: F64, to: F64 }
+// The strains between which a curve's stress keeps falling. A ripple loses at most 1% of the curve's
+// greatest stress, as the noise in a test record does.
+pub data Fall { from: F64, to: F64, is_ripple: Bool = false }
 
 // Straight lines that join the knots, from the origin up to the strain at which the material fails.
 pub type Curve { pub readonly knots: List<Knot>, pub readonly falls: List<Fall> }
@@ -38,7 +39,8 @@ fn Curve.new(knots: [Knot]) -> Curve {
 }
 
 fn find_falls(knots: [Knot]) -> List<Fall> {
-  var falls = List<Fall>()
+  greatest = knots.map(knot => knot.stress).max() else panic("a curve has knots")
+  var falls = List<Fall>(), top = 0.0
   for i in 1..knots.size {
     (low, high) = (knots[i - 1], knots[i])
     if high.stress >= low.stress { continue }
@@ -46,16 +48,26 @@ fn find_falls(knots: [Knot]) -> List<Fall> {
       fall.to = high.strain
     } else {
       falls.push(Fall { from: low.strain, to: high.strain })
+      top = low.stress
     }
+
+    falls[falls.size - 1].is_ripple = top - high.stress <= 0.01 * greatest
   }
 
   falls
 }
 
+// The falls that are at least partly between two strains.
+pub fn Curve.falls_within(self, least: F64, greatest: F64) -> [Fall] {
+  later = @falls[@falls.partition_point(fall => fall.to <= least)..]
+  later[..later.partition_point(fall => fall.from < greatest)]
+}
+
 // The greatest part of any one fall that's between two strains, from 0 to 1.
-pub fn Curve.fall_between(self, a: F64, b: F64) -> F64 {
+pub fn Curve.fall_between(self, a: F64, b: F64, counts_ripples: Bool = true) -> F64 {
   var greatest = 0.0
-  for fall in @falls {
+  for fall in @falls_within(min(a, b), max(a, b)) {
+    if fall.is_ripple and not counts_ripples { continue }
     within = min(max(a, b), fall.to) - max(min(a, b), fall.from)
     greatest = max(greatest, within / (fall.to - fall.from))
   }

@@ -43,3 +43,11 @@ test "a curve's falls are its runs of falling stress, and a level stretch isn't 
   expect is_near(curve.fall_between(0.15, 0.0), 0.25)
   expect is_near(curve.fall_between(0.25, 0.475), 0.75)
 }
+
+test "a fall is a ripple if all of it loses at most 1% of the greatest stress" {
+  stresses = [0.0, 50.0, 49.5, 60.0, 59.4, 58.8, 100.0]
+  curve = Curve(knots(List.filled_by(7, i => (F64(i) / 10.0, stresses[i]))))
+  expect curve.falls.map(fall => fall.is_ripple) == [true, false]
+  expect is_near(curve.fall_between(0.0, 0.35), 1.0)
+  expect is_near(curve.fall_between(0.0, 0.35, counts_ripples: false), 0.25)
+}

@@ -79,12 +79,29 @@ const allowed_stray = 0.002
 const rounding = 1e-9
 
 // Returns the stages up to the first strain limit.
+//
+// A measured curve has hundreds of ripples, and each would take several steps. Where the section
+// blurs them they hardly move the load, so they're stepped over. They do decide just where the top
+// is, so the way is then followed again from just below it.
 fn Machine.follow(self) -> List<Stage>? {
-  var from = try @first_stage(), step = longest_step
-  var stages: List<Stage> = [from], most = from.load
+  quick = try @follow_from([try @first_stage()], none)
+  if not quick.any(stage => @section.blurs_ripples(stage.strain)) { return quick }
+  top = try @highest(quick)
+  below = quick[1..].find_where(stage => is_near_top(quick[0], stage, top)) else 0
+  @follow_from(quick[..=below], top)
+}
+
+// Whether a step passes the top, or comes within the part of its load that blurred ripples can add.
+fn is_near_top(from: Stage, to: Stage, top: Stage) -> Bool {
+  from.travel <= top.travel <= to.travel or max(from.load, to.load) >= (1.0 - 1e-4) * top.load
+}
+
+// Adds to the stages so far. Blurred ripples count only near `top`.
+fn Machine.follow_from(self, take stages: List<Stage>, top: Stage?) -> List<Stage>? {
+  var from = stages[stages.size - 1], step = longest_step, most = greatest_load(stages)
   loop {
     tried = @advance(from, from.travel * (1.0 + step))
-    is_smooth = tried is some(stage) and @is_smooth(from, stage, most)
+    is_smooth = tried is some(stage) and @is_smooth(from, stage, most, top)
     if not is_smooth and step > shortest_step {
       step /= 4.0
       continue
@@ -132,15 +149,17 @@ fn Machine.advance(self, from: Stage, travel: F64) -> Stage? {
 
 // Whether the way between two stages is too straight to hide a peak, a limit or a snap. `most` is
 // the greatest load so far.
-fn Machine.is_smooth(self, from: Stage, to: Stage, most: F64) -> Bool {
+fn Machine.is_smooth(self, from: Stage, to: Stage, most: F64, top: Stage?) -> Bool {
   further = to.travel - from.travel
   bend = (to.heading - from.heading).scale(further)
   load_stray = (to.stiffness - from.stiffness).abs() * further
   spare = (1.0 - max(@ratio(from.strain), @ratio(to.strain))).abs()
+  counts_ripples =
+    (top is some(found) and is_near_top(from, to, found)) or not @section.blurs_ripples(from.strain)
   @section.largest_strain(bend) <= allowed_stray * @section.largest_strain(to.strain)
     and max(@ratio(bend), @ratio(-bend)) <= max(spare, 1e-4)
     and load_stray <= allowed_stray * max(most, to.load) + 10.0 * @frame.noise
-    and @section.fall_between(from.strain, to.strain) <= 0.5
+    and @section.fall_between(from.strain, to.strain, counts_ripples) <= 0.5
 }
 
 // Returns the stage between two at which `excess` reaches 0, or the last before it jumps past 0.
@@ -158,7 +177,7 @@ fn Machine.close_in(self, low: Stage, high: Stage, excess: fn(Stage) -> F64) -> 
 
 // The top of the highest peak, or the first of several that are level.
 fn Machine.highest(self, stages: [Stage]) -> Stage? {
-  most = stages.map(stage => stage.load).max() else panic("there's a first stage")
+  most = greatest_load(stages)
   var best = stages[0]
   for i in 1..stages.size {
     (before, stage, after) = (stages[i - 1], stages[i], stages[min(i + 1, stages.size - 1)])
@@ -170,6 +189,10 @@ fn Machine.highest(self, stages: [Stage]) -> Stage? {
   }
 
   best
+}
+
+fn greatest_load(stages: [Stage]) -> F64 {
+  stages.map(stage => stage.load).max() else panic("there's a first stage")
 }
 
 fn is_above(stage: Stage, other: Stage) -> Bool { stage.load > other.load * (1.0 + rounding) }

@@ -1,5 +1,5 @@
 import vectors { vec3 }
-import ./samples { measured_concrete }
+import ./samples { is_near, measured_concrete }
 
 type Step = Int where -100 <= it <= 100
 
@@ -23,4 +23,22 @@ test "a bent section's way to its peak doesn't go through every wiggle of a meas
 
   // A smooth curve takes about 50 stages. Passing each of these falls would take over 800.
   expect ascent.stages.size < 500
+}
+
+test "the peak is the same as if every ripple had been stepped through" (
+  seed: u8,
+  thrust: Step,
+  angle: Step,
+) {
+  set_time_limit(120s)
+  section = measured_section(seed)
+  frame = Frame(section, bending_load(thrust, angle))
+  machine = Machine { section, frame, lean: frame.sides.0 }
+  first = machine.first_stage() else panic("no balance was found")
+
+  // Every step is near a top that's as low as the first stage.
+  slow = machine.follow_from([first], first) else panic("no balance was found")
+  quick = machine.follow() else panic("no balance was found")
+  expected = machine.highest(slow)?.load else panic("no balance was found")
+  expect machine.highest(quick) is some(top) and is_near(top.load / expected, 1.0, 1e-6)
 }
