@@ -1,4 +1,5 @@
 // Writes a design as text for the terminal.
+import parallel
 import unicode
 import vectors { Vec2, vec2 }
 import ./checks { Finding }
@@ -18,14 +19,13 @@ pub fn write(column: Column, design: Design, shown: Trial?, thrust: F64?) -> Tex
   if shown is some(trial) and trial.outcome is :rated(findings) {
     section = column.section(trial.diameter)
     bars = "{mm(trial.diameter)} bars"
-    for axis in Axis.all {
-      parts.push("Capacity with {bars}: {thrust_figure(section, axis)}")
-    }
-
     worst = governing_case(findings)
     drawn_at = thrust else column.cases[worst].load.thrust
-    moments = moment_figure(section, drawn_at, worst + 1, findings[worst].governing()?.load)
-    parts.push("Capacity with {bars}: {moments}")
+    (thrusts, moments) = parallel.both_complete(
+      () => parallel.map(Axis.all, axis => thrust_figure(section, axis)),
+      () => moment_figure(section, drawn_at, worst + 1, findings[worst].governing()?.load),
+    )
+    for drawn in thrusts + [moments] { parts.push("Capacity with {bars}: {drawn}") }
     parts.push("Load cases with {bars}\n" + case_table(column, section, findings))
   }
 
