@@ -1,4 +1,5 @@
 // The stress-strain curves of concrete and steel. Compression is positive, and stress is in MPa.
+import ./runs { Run, find_runs }
 
 // The upper limits are far above any material's, and catch a curve given in per mille or in Pa.
 pub type Strain = F64 where 0.0 <= it <= 1.0, "a strain must be from 0 to 1"
@@ -11,7 +12,7 @@ pub data Knot { strain: Strain, stress: Stress }
 pub data Fall { from: F64, to: F64, is_ripple: Bool = false }
 
 // Straight lines that join the knots, from the origin up to the strain at which the material fails.
-pub type Curve { pub readonly knots: List<Knot>, pub readonly falls: List<Fall> }
+pub type Curve { pub readonly knots: List<Knot>, pub readonly falls: List<Fall>, runs: List<List<Run>> }
   where knots.size >= 2
   claim @knots[0].strain == 0.0 and @knots[0].stress == 0.0
   claim every i in 1..@knots.size { @knots[i].strain - @knots[i - 1].strain >= 1e-9 }
@@ -35,7 +36,16 @@ fn Curve.new(knots: [Knot]) -> Curve {
     if step < least_strain_step { fail CurveProblem.strains_not_rising }
   }
 
-  Curve { knots: copy knots, falls: find_falls(knots) }
+  // Runs change the rounding, which can break a tie another way. So only a curve that needs them
+  // has them: one with many falls, under which each load takes many steps.
+  falls = find_falls(knots)
+  Curve { knots: copy knots, falls, runs: if falls.size >= 16 { find_runs(knots) } else { [] } }
+}
+
+// The longest run that starts at a knot, and ends below a strain.
+pub fn Curve.run_below(self, start: Size, strain: F64) -> Run? {
+  runs = try @runs.get(start)
+  runs.first_where(run => @knots[run.end].strain < strain)
 }
 
 fn find_falls(knots: [Knot]) -> List<Fall> {

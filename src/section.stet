@@ -4,7 +4,8 @@ import vectors { Vec2, Vec3, vec2, vec3 }
 import ./displaced { mean_over_circle }
 import ./geometry { origin }
 import ./layout { Diameter, Layout }
-import ./materials { Concrete, Curve, Steel }
+import ./materials { Concrete, Curve, Knot, Steel }
+import ./runs { Run }
 
 // In kN and kNm, about the outline's centroid. A positive `mx` squeezes the side where y is
 // greatest, and a positive `my` the side where x is greatest.
@@ -141,7 +142,8 @@ pub fn Section.weakens(self) -> Bool {
 // strains. A bar's ripples always count, as all of its steel is at one strain.
 pub fn Section.fall_between(self, a: Vec3<F64>, b: Vec3<F64>, counts_ripples: Bool = true) -> F64 {
   (from, to) = (@to_plane(a), @to_plane(b))
-  var greatest = @concrete.curve.fall_between(@strain_range(from).1, @strain_range(to).1, counts_ripples)
+  var greatest =
+    @concrete.curve.fall_between(@strain_range(from).1, @strain_range(to).1, counts_ripples)
   for bar in @bars {
     in_bar = @steel.curve.fall_between(from.strain(bar).abs(), to.strain(bar).abs())
     greatest = max(greatest, in_bar)
@@ -297,21 +299,44 @@ fn edge_integral(low: Fiber, high: Fiber, curve: Curve) -> Vec3<F64> {
 
   knots = curve.knots
   var total = vec3(0.0, 0.0, 0.0), start = low
-  for knot in knots[knots.partition_point(knot => knot.strain <= low.strain)..] {
-    if knot.strain >= high.strain { break }
-    part = (knot.strain - low.strain) / (high.strain - low.strain)
-    cut = Fiber {
-      u: low.u + part * (high.u - low.u),
-      v: low.v + part * (high.v - low.v),
-      strain: knot.strain,
-      stress: knot.stress,
-    }
-
+  var next = knots.partition_point(knot => knot.strain <= low.strain)
+  while next < knots.size and knots[next].strain < high.strain {
+    cut = cut_at(low, high, knots[next])
     total += piece_integral(start, cut)
     start = cut
+    while curve.run_below(next, high.strain) is some(run) {
+      end = cut_at(low, high, knots[run.end])
+      total += run_integral(start, end, run)
+      (start, next) = (end, run.end)
+    }
+
+    next += 1
   }
 
   total + piece_integral(start, high)
+}
+
+fn cut_at(low: Fiber, high: Fiber, knot: Knot) -> Fiber {
+  proved require if knot.strain <= 0.0 { knot.stress == 0.0 }
+
+  part = (knot.strain - low.strain) / (high.strain - low.strain)
+  Fiber {
+    u: low.u + part * (high.u - low.u),
+    v: low.v + part * (high.v - low.v),
+    strain: knot.strain,
+    stress: knot.stress,
+  }
+}
+
+// As `piece_integral`, over all of a run's bands. The integrand is the stress times a quadratic in
+// t.
+fn run_integral(from: Fiber, to: Fiber, run: Run) -> Vec3<F64> {
+  proved require from.strain >= 0.0 and to.strain >= 0.0
+
+  (du, dv) = (to.u - from.u, to.v - from.v)
+  mean_u = from.u * run.moments.x + du * run.moments.y   // of the stress times u
+  mean_ut = from.u * run.moments.y + du * run.moments.z  // and of that times t
+  (vec3(from.u / 2.0, from.v, 1.0).scale(mean_u) + vec3(du / 2.0, dv, 0.0).scale(mean_ut)).scale(dv)
 }
 
 // Within a band the integrand is a cubic, for which Simpson's rule is exact.

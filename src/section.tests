@@ -201,3 +201,26 @@ test "a strain that's scaled to its limit is at the fiber model's limit" {
     }
   }
 }
+
+test "a measured curve's forces are the same when its parts are added a run at a time" (
+  seed: u8,
+  a: Step,
+  b: Step,
+  c: Step,
+) {
+  // It's the difference of two curves that only rise, whose parts are added one by one.
+  measured = samples.measured_concrete(seed)
+  ramp = measured.curve.knots.map(knot => Knot { ..knot, stress: 1e5 * knot.strain })
+  raised =
+    measured.curve.knots.map(knot => Knot { ..knot, stress: knot.stress + 1e5 * knot.strain })
+  expect measured.curve.run_below(0, 1.0) is not none
+  expect Concrete(raised).curve.run_below(0, 1.0) is none
+
+  layout = Layout { outline: samples.ell(), bars: points([(50, 50), (550, 150)]), cover: 0 }
+  plane = Plane { at_centroid: F64(a) * 3e-5, slope: vec2(F64(b) * 8e-8, F64(c) * 8e-8) }
+  found = [measured, Concrete(raised), Concrete(ramp)].map(concrete => {
+    Section(layout, 20, concrete, plastic_steel()).concrete_resultant(plane)
+  })
+
+  expect (found[1] - found[2] - found[0]).length() <= 1e-10 * found[1].length()
+}
