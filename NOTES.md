@@ -39,7 +39,7 @@ None.
 - The moment curve is at the worst case's thrust by default. Where no material's curve falls, a point of it that would be rated as an overload is drawn in towards the curve's middle, until it's at its limit. Where one falls, each point of a curve that isn't rough would read 100.0% as a load case.
 - A curve's table has four pairs of columns however many points it has, and is read down each in turn.
 - There's no moment curve beyond the most thrust that an evenly stretched or squeezed section carries. With uneven bars, a bent section can carry a little more, so a case can pass at a thrust that has no curve.
-- A curve is left out, and the report says so, if a quarter of the loads that are tried round it have no balance. So is a moment curve at a thrust where no load is found to pass. The load cases and the exit code don't depend on the curves.
+- A curve is left out, and the report says so, if a quarter of the loads that are tried have no balance, at each of three distances from its center. So is a moment curve at a thrust where no load is found to pass. The load cases and the exit code don't depend on the curves.
 - Where the share jumps past 100% and no point can be put on the capacity, the curve is rough, and its point there is the last load that passes. A line whose middle has no balance is rough too.
 - A `null` member is no member, but a `null` for `cmx` or `cmy` is refused. So is either of them without a member, even if it's 1.
 - Parts of a member's load aren't checked: each check's design load is rated along a straight line from nothing.

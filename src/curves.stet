@@ -114,9 +114,13 @@ fn center_to_draw_round(sorted: Section, slice: Slice) -> Vec2<F64>? {
   }
 
   // A few loads with no balance only make a curve rough. But there's no telling where it runs if a
-  // quarter have none, as with materials that are all but rigid.
-  unbalanced = shares_around(sorted, slice, center, 1.0).count(((_, share)) => share is none)
-  if unbalanced < trial_count / 4 { center } else { none }
+  // quarter have none, both far from the center and near it, as with all but rigid materials.
+  can_balance = [1.0, 1.0 / 16.0, 1.0 / 256.0].any(size => {
+    rated = shares_around(sorted, slice, center, size)
+    rated.count(((_, share)) => share is none) < trial_count / 4
+  })
+
+  if can_balance { center } else { none }
 }
 
 // A way out from a curve's center. Any would give the same curve, but ones of a typical size and

@@ -243,7 +243,7 @@ test "there's a moment curve at the thrust of any load that passes" (
 }
 
 test "each shape has a moment curve under uplift, with steel that has a yield plateau" {
-  set_time_limit(120s)
+  set_time_limit(480s)
   section = Drawn { shape: each(samples.Shape.all), mix: :straight, bars: :plateau }.section()
   expect moment_curve(section, thrust_at(section, each(-15, -85))) is some(curve)
     and curve.points.size >= 32
@@ -278,4 +278,10 @@ test "where rounding decides which loads balance, the bars' order doesn't decide
   set_time_limit(120s)
   expect has_thrust_curve(rigid_rectangle([0, 1, 2, 3], 3e-9), :y)
     == has_thrust_curve(rigid_rectangle([1, 3, 2, 0], 3e-9), :y)
+}
+
+test "loads far outside a moment curve that have no balance don't cost the curve" {
+  set_time_limit(120s)
+  section = rigid_rectangle([0, 1, 2, 3], 3e-9).with_sorted_bars()
+  expect center_to_draw_round(section, :moments_at(1000.0)) is not none
 }

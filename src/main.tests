@@ -159,6 +159,7 @@ test "--thrust chooses the moment curve" with scenarios {
 
 test "a curve that can't be balanced isn't drawn" with scenarios {
   // These bars yield so abruptly that a float can't place the neutral axis finely enough.
+  set_time_limit(120s)
   input = rectangle("", "[20]", `[{"thrust": 1000}]`)
     .replace("[0.002, 20], [0.0035, 20]", "[1, 0.001]")
     .replace("[0.0025, 500], [0.05, 500]", "[1e-9, 1e6], [1, 1e6]")

@@ -7,13 +7,16 @@ pub type Stress = F64 where 0.0 <= it <= 1e6, "a stress must be from 0 to 1,000,
 
 pub data Knot { strain: Strain, stress: Stress }
 
-// The strains between which a curve's stress keeps falling. A ripple loses at most 1% of the curve's
-// greatest stress, as the noise in a test record does.
+// The strains between which a curve's stress keeps falling. A ripple loses at most 1% of the
+// curve's greatest stress, as the noise in a test record does.
 pub data Fall { from: F64, to: F64, is_ripple: Bool = false }
 
 // Straight lines that join the knots, from the origin up to the strain at which the material fails.
-pub type Curve { pub readonly knots: List<Knot>, pub readonly falls: List<Fall>, runs: List<List<Run>> }
-  where knots.size >= 2
+pub type Curve {
+  pub readonly knots: List<Knot>,
+  pub readonly falls: List<Fall>,
+  runs: List<List<Run>>,
+} where knots.size >= 2
   claim @knots[0].strain == 0.0 and @knots[0].stress == 0.0
   claim every i in 1..@knots.size { @knots[i].strain - @knots[i - 1].strain >= 1e-9 }
 

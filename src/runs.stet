@@ -1,5 +1,5 @@
-// Sums up runs of a long curve's straight parts beforehand, so that an edge which passes hundreds of
-// knots can be integrated a run at a time. Nothing is approximated.
+// Sums up runs of a long curve's straight parts beforehand, so that an edge which passes hundreds
+// of knots can be integrated a run at a time. Nothing is approximated.
 import vectors { Vec3, vec3 }
 import ./materials { Knot }
 
