@@ -323,7 +323,7 @@ data Stop<T> { angle: F64, state: T }
 
 // Samples a closed curve at each quarter turn, and then splits its longest gap until there are
 // enough points. Even steps of the angle would crowd them at the curve's corners.
-fn trace_loop<T: Copy, E>(state_at: fn(F64) -> T fails E, point_of: fn(T) -> Vec2<F64>) -> List<T> {
+fn trace_loop<T: Copy>(state_at: fn(F64) -> T, point_of: fn(T) -> Vec2<F64>) -> List<T> {
   var stops = List<Stop<T>>()
   for quarter in 0..4 {
     angle = tau * F64(quarter) / 4.0
