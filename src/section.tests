@@ -222,5 +222,6 @@ test "a measured curve's forces are the same when its parts are added a run at a
     Section(layout, 20, concrete, plastic_steel()).concrete_resultant(plane)
   })
 
-  expect (found[1] - found[2] - found[0]).length() <= 1e-10 * found[1].length()
+  // If the neutral axis only touches a corner, all three are nothing but rounding.
+  expect (found[1] - found[2] - found[0]).length() <= 1e-10 * found[1].length() + 1e-30
 }
