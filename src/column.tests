@@ -1,4 +1,5 @@
 import math { pi, tau }
+import ./sample_files { ColumnFile }
 import ./samples { example, point, slender_example }
 
 fn refusal(from: Str, to: Str, source: Str = example) -> Text {
@@ -104,7 +105,7 @@ test "a member's figures and a case's factors are refused only outside their ran
 test "the least steel is a number from 0 to 100, and 0 unless it's given" {
   expect parse(example).least_steel == 0.0
   least = each(0.0, 1.0475, 100.0)
-  expect parse(samples.with_least_steel(example, "{least}")).least_steel == least
+  expect parse(ColumnFile { least_steel: "{least}" }.text()).least_steel == least
 }
 
 test "any other least steel is refused by name" {

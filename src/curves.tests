@@ -1,6 +1,7 @@
 import ./capacity { rate }
 import ./layout { Layout }
 import ./materials { Concrete, Steel }
+import ./sample_files { ColumnFile, rigid_rectangle }
 import ./samples { Drawn, Weakening, channel_section, is_near, knots, rectangular_section }
 
 fn is_at_capacity(section: Section, thrust: F64, mx: F64, my: F64) -> Bool {
@@ -86,11 +87,8 @@ test "there's no moment curve at a thrust that the section can't carry" {
 }
 
 test "a moment curve is given up if a point doesn't balance its thrust" {
-  // These bars yield so abruptly that a float can't place the neutral axis finely enough.
   set_time_limit(120s)
-  concrete = Concrete(knots([(0.0, 0.0), (1.0, 0.001)]))
-  steel = Steel(knots([(0.0, 0.0), (1e-9, 1e6), (1.0, 1e6)]))
-  section = Section(samples.rectangular_layout(), 20, concrete, steel)
+  section = rigid_rectangle("1e-9").section()
   expect moment_curve(section, 1000.0) fails NoBalance {}
 }
 
@@ -158,14 +156,14 @@ fn crossings(points: [Vec2<F64>]) -> List<F64> {
 }
 
 test "a load that fails is outside the curve of a wall with glass fiber bars" {
-  section = samples.section_in(samples.glass_fiber_wall("[10]"))
+  section = sample_files.glass_fiber_wall.section()
   points = thrust_curve(section, :x).points
   expect not encloses(points, vec2(-600.0, -400.0)) and encloses(points, vec2(-480.0, -320.0))
   expect stray_shares(section, points, with_mx) == []
 }
 
 test "with bars on one side, the curve reaches out towards their full pull" {
-  section = samples.section_in(samples.bars_on_one_side("[12]"))
+  section = sample_files.bars_on_one_side.section()
   points = thrust_curve(section, :x).points
 
   // By hand, the bars yield at -147.6 kN.
@@ -219,7 +217,7 @@ test "load cases along a moment curve use from 85% to 101% of the capacity" (
 }
 
 test "an L with hot-rolled steel has a moment curve under uplift" {
-  section = samples.section_in(samples.hot_rolled_ell("[25]"))
+  section = sample_files.hot_rolled_ell.section()
   curve = moment_curve(section, -350.0) else panic("that thrust is in range")
   found = crossings(curve.points) + crossings(curve.points.map(point => vec2(point.y, point.x)))
   expect not curve.is_rough and found.size == 4
@@ -258,17 +256,6 @@ test "there's a moment curve where only loads that bend the section pass" {
   expect stray_shares(section, curve.points, point => Slice.moments_at(6904.0).load(point)) == []
 }
 
-// The rectangle with bars that are all but rigid, listed in that order.
-fn rigid_rectangle(order: [Size], yield_strain: F64) -> Section {
-  layout = samples.rectangular_layout()
-  Section(
-    Layout { ..layout, bars: order.map(i => layout.bars[i]) },
-    20,
-    Concrete(knots([(0.0, 0.0), (1.0, 0.001)])),
-    Steel(knots([(0.0, 0.0), (yield_strain, 1e6), (1.0, 1e6)])),
-  )
-}
-
 fn has_thrust_curve(section: Section, axis: Axis) -> Bool {
   _ = thrust_curve(section, axis) catch NoBalance {} { return false }
   true
@@ -276,12 +263,13 @@ fn has_thrust_curve(section: Section, axis: Axis) -> Bool {
 
 test "where rounding decides which loads balance, the bars' order doesn't decide what's drawn" {
   set_time_limit(120s)
-  expect has_thrust_curve(rigid_rectangle([0, 1, 2, 3], 3e-9), :y)
-    == has_thrust_curve(rigid_rectangle([1, 3, 2, 0], 3e-9), :y)
+  given = rigid_rectangle("3e-9")
+  shuffled = ColumnFile { ..given, bars: "[[250, 50], [50, 450], [250, 450], [50, 50]]" }
+  expect has_thrust_curve(given.section(), :y) == has_thrust_curve(shuffled.section(), :y)
 }
 
 test "loads far outside a moment curve that have no balance don't cost the curve" {
   set_time_limit(120s)
-  section = rigid_rectangle([0, 1, 2, 3], 3e-9).with_sorted_bars()
+  section = rigid_rectangle("3e-9").section().with_sorted_bars()
   expect center_to_draw_round(section, :moments_at(1000.0)) is not none
 }

@@ -1,21 +1,25 @@
 // These tests run the real main on a simulated machine.
 import server/scenarios { CommandResult, run_command, start_command }
-import ./samples { column_file, example, slender_example, with_least_steel }
+import ./member { Member }
+import ./sample_files { ColumnFile, rectangle }
+import ./samples { example, slender_example }
 
-fn with_tool(scene: fn()) {
-  scenarios.run(main, autostart: false, files: [("column.json", example)], scene)
+with scenarios
+
+// The machine has that text as column.json.
+fn with_tool(source: Str, scene: fn()) {
+  scenarios.run(main, autostart: false, files: [("column.json", source)], scene)
 }
 
-// The section of samples.rectangular_section, whose capacity with 20 mm bars is worked out by hand
-// in capacity.tests.
-fn rectangle(bars: Str, sizes: Str, loads: Str) -> Text {
-  """
-    \{"outline": [[0, 0], [300, 0], [300, 500], [0, 500]], "cover": 30,
-     "bars": [[50, 50], [250, 50], [250, 450], [50, 450]{bars}], "bar_sizes": {sizes},
-     "concrete": [[0, 0], [0.002, 20], [0.0035, 20]],
-     "steel": [[0, 0], [0.0025, 500], [0.05, 500]],
-     "loads": {loads}}
-    """
+// `source` is both column.json and the standard input.
+fn run_with(arguments: Str, source: Str = example) -> CommandResult {
+  var result: CommandResult? = none
+  with_tool(source, () => { result = run_command(arguments, input: source) })
+  result else panic("the command ran")
+}
+
+fn run_on(file: ColumnFile, options: Str = "") -> CommandResult {
+  run_with("- {options}", file.text())
 }
 
 // The output from a heading on, with single spaces between the columns.
@@ -24,216 +28,190 @@ fn from_heading(result: CommandResult, heading: Str) -> List<Text> {
   rest.lines().map(line => line.words().list().join(" "))
 }
 
-test "cases are listed in their order, with shares that were worked out by hand" with scenarios {
+test "cases are listed in their order, with shares that were worked out by hand" {
   loads = """
     [\{"name": "z", "thrust": 556.217, "mx": -146.65335}, \{"name": "a", "thrust": 3242.867},
      \{}, \{"name": "a", "thrust": -157.08}]
     """
-  with_tool(() => {
-    result = run_command("-", input: rectangle("", "[20]", loads))
-    expect result.exit_code == 0 and result.stderr == ""
-    expect from_heading(result, "Load cases with 20 mm bars\n") == [
-      "# Case Thrust kN Mx kNm My kNm Share Result Axis angle Depth mm",
-      "1 z 556.2 -146.7 0.0 50.0% passes 180.0° 262.5",
-      "2 a 3242.9 0.0 0.0 90.0% passes outside",
-      "3 0.0 0.0 0.0 0.0% passes",
-      "4 a -157.1 0.0 0.0 25.0% passes outside",
-      "",
-      "Bar sizes",
-      "Size Steel mm² Steel Worst case Share Result",
-      "20 mm 1257 0.84% 2 90.0% passes",
-      "",
-      "Recommended: 20 mm bars.",
-    ]
-  })
+  result = run_on(ColumnFile { ..rectangle, loads })
+  expect result.exit_code == 0 and result.stderr == ""
+  expect from_heading(result, "Load cases with 20 mm bars\n") == [
+    "# Case Thrust kN Mx kNm My kNm Share Result Axis angle Depth mm",
+    "1 z 556.2 -146.7 0.0 50.0% passes 180.0° 262.5",
+    "2 a 3242.9 0.0 0.0 90.0% passes outside",
+    "3 0.0 0.0 0.0 0.0% passes",
+    "4 a -157.1 0.0 0.0 25.0% passes outside",
+    "",
+    "Bar sizes",
+    "Size Steel mm² Steel Worst case Share Result",
+    "20 mm 1257 0.84% 2 90.0% passes",
+    "",
+    "Recommended: 20 mm bars.",
+  ]
 }
 
-test "each size has its own row, and the lightest that passes is the one shown" with scenarios {
+test "each size has its own row, and the lightest that passes is the one shown" {
   // The second case is half of the balanced point about the weak axis. There the neutral axis is
   // 145.83 mm deep. The concrete gives 625 kN at 31.25 mm and 416.667 kN at 90.278 mm, and the bars
   // 276.460 kN and -314.159 kN.
   loads = `[{"thrust": -500}, {"thrust": 501.984, "my": 79.0825}]`
-  with_tool(() => {
-    result = run_command("-", input: rectangle("", "[25, 16, 41, 20]", loads))
-    expect result.exit_code == 0
-    expect from_heading(result, "Load cases with 20 mm bars\n")[1..=9] == [
-      "1 -500.0 0.0 0.0 79.6% passes outside",
-      "2 502.0 0.0 79.1 50.0% passes -90.0° 145.8",
-      "",
-      "Bar sizes",
-      "Size Steel mm² Steel Worst case Share Result",
-      "25 mm 1963 1.31% 1 50.9% passes",
-      "16 mm 804 0.54% 1 124.3% FAILS",
-      "41 mm 5281 3.52% refused",
-      "20 mm 1257 0.84% 1 79.6% passes",
-    ]
-  })
+  result = run_on(ColumnFile { ..rectangle, sizes: "[25, 16, 41, 20]", loads })
+  expect result.exit_code == 0
+  expect from_heading(result, "Load cases with 20 mm bars\n")[1..=9] == [
+    "1 -500.0 0.0 0.0 79.6% passes outside",
+    "2 502.0 0.0 79.1 50.0% passes -90.0° 145.8",
+    "",
+    "Bar sizes",
+    "Size Steel mm² Steel Worst case Share Result",
+    "25 mm 1963 1.31% 1 50.9% passes",
+    "16 mm 804 0.54% 1 124.3% FAILS",
+    "41 mm 5281 3.52% refused",
+    "20 mm 1257 0.84% 1 79.6% passes",
+  ]
 }
 
-test "the axis's angle is counterclockwise from x, with the squeezed side on its left"
-    with scenarios {
+test "the axis's angle is counterclockwise from x, with the squeezed side on its left" {
   // In a square with a bar in each corner, these loads put the axis along a face or a diagonal.
-  input = """
-    \{"outline": [[0, 0], [400, 0], [400, 400], [0, 400]], "cover": 30,
-     "bars": [[50, 50], [350, 50], [350, 350], [50, 350]], "bar_sizes": [20],
-     "concrete": [[0, 0], [0.002, 20], [0.0035, 20]],
-     "steel": [[0, 0], [0.0025, 500], [0.05, 500]],
-     "loads": [\{"mx": 9}, \{"mx": 9, "my": -9}, \{"my": -9}, \{"mx": -9, "my": -9},
-               \{"mx": -9}, \{"mx": -9, "my": 9}, \{"my": 9}, \{"mx": 9, "my": 9}]}
-    """
-  with_tool(() => {
-    rows = from_heading(run_command("-", input: input), "Load cases with 20 mm bars\n")[1..=8]
-    expect rows.map(row => row.words().list()[6])
-      == ["0.0°", "45.0°", "90.0°", "135.0°", "180.0°", "-135.0°", "-90.0°", "-45.0°"]
-  })
+  file = ColumnFile {
+    ..rectangle,
+    outline: "[[0, 0], [400, 0], [400, 400], [0, 400]]",
+    bars: "[[50, 50], [350, 50], [350, 350], [50, 350]]",
+    loads: """
+      [\{"mx": 9}, \{"mx": 9, "my": -9}, \{"my": -9}, \{"mx": -9, "my": -9},
+       \{"mx": -9}, \{"mx": -9, "my": 9}, \{"my": 9}, \{"mx": 9, "my": 9}]
+      """,
+  }
+
+  rows = from_heading(run_on(file), "Load cases with 20 mm bars\n")[1..=8]
+  expect rows.map(row => row.words().list()[6])
+    == ["0.0°", "45.0°", "90.0°", "135.0°", "180.0°", "-135.0°", "-90.0°", "-45.0°"]
 }
 
-test "if no size passes, the nearest is shown, and an overload never reads 100.0%" with scenarios {
-  with_tool(() => {
-    result = run_command("-", input: rectangle("", "[20, 16]", `[{"thrust": -628.33}]`))
-    expect result.exit_code == 1
-    expect from_heading(result, "Load cases with 20 mm bars\n")[1]
-      == "1 -628.3 0.0 0.0 100.1% FAILS outside"
-    expect result.stdout.ends_with(
-      "\nNo size is recommended: none that fits passes every load case.\n"
-    )
-  })
+test "if no size passes, the nearest is shown, and an overload never reads 100.0%" {
+  result = run_on(ColumnFile { ..rectangle, sizes: "[20, 16]", loads: `[{"thrust": -628.33}]` })
+  expect result.exit_code == 1
+  expect from_heading(result, "Load cases with 20 mm bars\n")[1]
+    == "1 -628.3 0.0 0.0 100.1% FAILS outside"
+  expect result.stdout.ends_with(
+    "\nNo size is recommended: none that fits passes every load case.\n"
+  )
 }
 
-test "bars that don't fit are refused by number, and nothing is rated" with scenarios {
-  with_tool(() => {
-    bars = ", [150, 39], [260, 450], [400, 100]"
-    result = run_command("-", input: rectangle(bars, "[20]", `[{"thrust": 1}]`))
-    expect result.exit_code == 1 and not result.stdout.contains("Load cases")
-    expect from_heading(result, "20 mm bars are refused:\n") == [
-      "bar 3 overlaps bar 6",
-      "bar 5 has less than 30 mm of cover at edge 1",
-      "bar 6 overlaps bar 3",
-      "bar 7 is outside the section",
-      "",
-      "No size is recommended: none of them fits.",
-    ]
-  })
+test "bars that don't fit are refused by number, and nothing is rated" {
+  bars = "[[50, 50], [250, 50], [250, 450], [50, 450], [150, 39], [260, 450], [400, 100]]"
+  result = run_on(ColumnFile { ..rectangle, bars })
+  expect result.exit_code == 1 and not result.stdout.contains("Load cases")
+  expect from_heading(result, "20 mm bars are refused:\n") == [
+    "bar 3 overlaps bar 6",
+    "bar 5 has less than 30 mm of cover at edge 1",
+    "bar 6 overlaps bar 3",
+    "bar 7 is outside the section",
+    "",
+    "No size is recommended: none of them fits.",
+  ]
 }
 
-test "--size shows another size, and the exit code is for that one" with scenarios {
-  with_tool(() => {
-    light = run_command("column.json --size 16")
-    expect light.exit_code == 1 and light.stdout.contains("Load cases with 16 mm bars")
-    expect light.stdout.ends_with("Recommended: 25 mm bars.\n")
-    expect run_command("column.json --size 32").exit_code == 0
-    expect run_command("column.json --size 40").exit_code == 1
-    expect run_command("column.json --size 22.5")
-      == CommandResult { exit_code: 2, stderr: "colcap: --size: 22.5 mm isn't in bar_sizes\n" }
-  })
+test "--size shows another size, and the exit code is for that one" {
+  light = run_with("column.json --size 16")
+  expect light.exit_code == 1 and light.stdout.contains("Load cases with 16 mm bars")
+  expect light.stdout.ends_with("Recommended: 25 mm bars.\n")
+  expect run_with("column.json --size 32").exit_code == 0
+  expect run_with("column.json --size 40").exit_code == 1
+  expect run_with("column.json --size 22.5")
+    == CommandResult { exit_code: 2, stderr: "colcap: --size: 22.5 mm isn't in bar_sizes\n" }
 }
 
-test "the curves start at capacities that were worked out by hand" with scenarios {
-  with_tool(() => {
-    input = rectangle("", "[20]", `[{"thrust": 1}, {"thrust": 1112.434, "mx": 100, "my": 50}]`)
-    result = run_command("-", input: input)
-    for axis in ["Mx", "My"] {
-      lines = from_heading(result, "20 mm bars: thrust N against {axis}\n")
-      expect lines[0].starts_with("N kN 3603.2 ") and lines[22].starts_with("-628.3 ")
-      expect lines[25] == "{axis} kNm N kN ".repeat(4).trim_end()
-      expect lines[26].starts_with("0.0 3603.2 ") and lines[26].contains(" 0.0 -628.3 ")
-    }
+test "the curves start at capacities that were worked out by hand" {
+  loads = `[{"thrust": 1}, {"thrust": 1112.434, "mx": 100, "my": 50}]`
+  result = run_on(ColumnFile { ..rectangle, loads })
+  for axis in ["Mx", "My"] {
+    lines = from_heading(result, "20 mm bars: thrust N against {axis}\n")
+    expect lines[0].starts_with("N kN 3603.2 ") and lines[22].starts_with("-628.3 ")
+    expect lines[25] == "{axis} kNm N kN ".repeat(4).trim_end()
+    expect lines[26].starts_with("0.0 3603.2 ") and lines[26].contains(" 0.0 -628.3 ")
+  }
 
-    lines = from_heading(result, "My against Mx at 1112.4 kN, with case 2 as X\n")
-    expect lines[..23].count(line => line.has('X')) == 1
-    expect lines[23] == "-293.3 Mx kNm 293.3"
-    expect lines[26].starts_with("293.3 0.0 ") and lines[26].contains(" -293.3 0.0 ")
-  })
+  lines = from_heading(result, "My against Mx at 1112.4 kN, with case 2 as X\n")
+  expect lines[..23].count(line => line.has('X')) == 1
+  expect lines[23] == "-293.3 Mx kNm 293.3"
+  expect lines[26].starts_with("293.3 0.0 ") and lines[26].contains(" -293.3 0.0 ")
 }
 
-test "--thrust chooses the moment curve" with scenarios {
-  with_tool(() => {
-    input = rectangle("", "[20]", `[{"thrust": 1}]`)
-    chosen = run_command("- --thrust 1112.434", input: input)
-    expect from_heading(chosen, "Mx at 1112.4 kN\n")[26].starts_with("293.3 0.0 ")
-    beyond = run_command("- --thrust -700", input: input)
-    expect from_heading(beyond, "Mx at -700.0 kN\n")[0]
-      == "There's a curve only between -628.3 and 3603.2 kN."
-  })
+test "--thrust chooses the moment curve" {
+  chosen = run_on(rectangle, "--thrust 1112.434")
+  expect from_heading(chosen, "Mx at 1112.4 kN\n")[26].starts_with("293.3 0.0 ")
+  beyond = run_on(rectangle, "--thrust -700")
+  expect from_heading(beyond, "Mx at -700.0 kN\n")[0]
+    == "There's a curve only between -628.3 and 3603.2 kN."
 }
 
-test "a curve that can't be balanced isn't drawn" with scenarios {
-  // These bars yield so abruptly that a float can't place the neutral axis finely enough.
+test "a curve that can't be balanced isn't drawn" {
   set_time_limit(120s)
-  input = rectangle("", "[20]", `[{"thrust": 1000}]`)
-    .replace("[0.002, 20], [0.0035, 20]", "[1, 0.001]")
-    .replace("[0.0025, 500], [0.05, 500]", "[1e-9, 1e6], [1, 1e6]")
-  with_tool(() => {
-    result = run_command("-", input: input)
-    for heading in ["N against Mx\n", "N against My\n", "My against Mx at 1000.0 kN\n"] {
-      expect from_heading(result, heading)[..2]
-        == ["No balance was found for a part of this curve.", ""]
-    }
-  })
+  result = run_on(sample_files.rigid_rectangle("1e-9"))
+  for heading in ["N against Mx\n", "N against My\n", "My against Mx at 1000.0 kN\n"] {
+    expect from_heading(result, heading)[..2]
+      == ["No balance was found for a part of this curve.", ""]
+  }
 }
 
-test "moving the drawing changes nothing that's printed but the centroid" with scenarios {
+test "moving the drawing changes nothing that's printed but the centroid" {
   // This concrete can give way on either side, and rounding used to pick the side.
-  input = rectangle("", "[25]", `[{"thrust": 2400, "mx": 10}]`)
-    .replace("[0.002, 20], [0.0035, 20]", "[0.002, 60], [0.0021, 0], [0.01, 0]")
-    .replace("[0.0025, 500], [0.05, 500]", "[0.002, 400], [0.02, 600], [0.05, 450]")
-  moved = input
-    .replace(
-      "[0, 0], [300, 0], [300, 500], [0, 500]",
-      "[99000, -70000], [99300, -70000], [99300, -69500], [99000, -69500]",
-    )
-    .replace(
-      "[50, 50], [250, 50], [250, 450], [50, 450]",
-      "[99050, -69950], [99250, -69950], [99250, -69550], [99050, -69550]",
-    )
-  with_tool(() => {
-    expect run_command("-", input: moved).stdout
-      == run_command("-", input: input).stdout.replace("(150.0, 250.0)", "(99150.0, -69750.0)")
-  })
+  file = ColumnFile {
+    ..rectangle,
+    sizes: "[25]",
+    concrete: "[[0, 0], [0.002, 60], [0.0021, 0], [0.01, 0]]",
+    steel: "[[0, 0], [0.002, 400], [0.02, 600], [0.05, 450]]",
+    loads: `[{"thrust": 2400, "mx": 10}]`,
+  }
+
+  moved = ColumnFile {
+    ..file,
+    outline: "[[99000, -70000], [99300, -70000], [99300, -69500], [99000, -69500]]",
+    bars: "[[99050, -69950], [99250, -69950], [99250, -69550], [99050, -69550]]",
+  }
+
+  expect run_on(moved).stdout
+    == run_on(file).stdout.replace("(150.0, 250.0)", "(99150.0, -69750.0)")
 }
 
-test "a case's name can't forge a line of the report" with scenarios {
-  with_tool(() => {
-    loads = `[{"name": "x\nRecommended: 1 mm bars.\u001b[8m", "thrust": 9000}]`
-    output = run_command("-", input: rectangle("", "[20]", loads)).stdout
-    expect output.contains("FAILS")
-    expect not output.contains("\nRecommended") and not output.has(27)
-  })
+test "a case's name can't forge a line of the report" {
+  loads = `[{"name": "x\nRecommended: 1 mm bars.\u001b[8m", "thrust": 9000}]`
+  output = run_on(ColumnFile { ..rectangle, loads }).stdout
+  expect output.contains("FAILS")
+  expect not output.contains("\nRecommended") and not output.has(27)
 }
 
-test "bad input exits with 2" with scenarios {
-  with_tool(() => {
-    expect run_command("x")
-      == CommandResult { exit_code: 2, stderr: "colcap: \"x\": no such file or folder\n" }
-    expect run_command("-", input: "\{}")
-      == CommandResult { exit_code: 2, stderr: "colcap: \"outline\": is needed\n" }
-    expect run_command("").exit_code == 2
-    expect run_command("--help").stdout.contains("usage")
-  })
+test "bad input exits with 2" {
+  expect run_with("x")
+    == CommandResult { exit_code: 2, stderr: "colcap: \"x\": no such file or folder\n" }
+  expect run_with("-", "\{}")
+    == CommandResult { exit_code: 2, stderr: "colcap: \"outline\": is needed\n" }
+  expect run_with("").exit_code == 2
+  expect run_with("--help").stdout.contains("usage")
 }
 
-test "a reader that goes away ends the tool with 141" with scenarios {
-  with_tool(() => {
+test "a reader that goes away ends the tool with 141" {
+  with_tool(example, () => {
     process = start_command("column.json")
     process.close_output()
     expect process.wait_for_exit(1m) == 141
   })
 }
 
-test "an octagon's bars that are set out for exactly the cover fit" with scenarios {
-  input = """
-    \{"outline": [[250.0, 103.553391], [103.553391, 250.0], [-103.553391, 250.0],
-       [-250.0, 103.553391], [-250.0, -103.553391], [-103.553391, -250.0], [103.553391, -250.0],
-       [250.0, -103.553391]],
-     "cover": 40,
-     "bars": [[200.0, 82.842712], [82.842712, 200.0], [-82.842712, 200.0], [-200.0, 82.842712],
-       [-200.0, -82.842712], [-82.842712, -200.0], [82.842712, -200.0], [200.0, -82.842712]],
-     "bar_sizes": [20, 25],
-     "concrete": [[0, 0], [0.0005, 8.75], [0.001, 15], [0.0015, 18.75], [0.002, 20],
-       [0.0035, 20]],
-     "squash_strain": 0.002, "steel": [[0, 0], [0.002175, 435], [0.045, 435]],
-     "loads": [\{"thrust": 2000, "mx": 150}]}
-    """
+test "an octagon's bars that are set out for exactly the cover fit" {
+  file = ColumnFile {
+    outline: """
+      [[250.0, 103.553391], [103.553391, 250.0], [-103.553391, 250.0], [-250.0, 103.553391],
+       [-250.0, -103.553391], [-103.553391, -250.0], [103.553391, -250.0], [250.0, -103.553391]]
+      """,
+    bars: """
+      [[200.0, 82.842712], [82.842712, 200.0], [-82.842712, 200.0], [-200.0, 82.842712],
+       [-200.0, -82.842712], [-82.842712, -200.0], [82.842712, -200.0], [200.0, -82.842712]]
+      """,
+    sizes: "[20, 25]",
+    loads: `[{"thrust": 2000, "mx": 150}]`,
+  }
+
   stdout = """
     Section of 207107 mm² with 8 bars. Moments are about its centroid, (0.0, 0.0).
 
@@ -255,21 +233,17 @@ test "an octagon's bars that are set out for exactly the cover fit" with scenari
     Recommended: 20 mm bars.
 
     """
-  with_tool(() => {
-    expect run_command("- --size 25", input: input) == CommandResult { exit_code: 1, stdout }
-  })
+  expect run_on(file, "--size 25") == CommandResult { exit_code: 1, stdout }
 }
 
-test "a bar may be 0.002 mm short of cover or overlap by that, and no more" with scenarios {
-  input = """
-    \{"outline": [[0, 0], [300, 0], [300, 500], [0, 500]], "cover": 40,
-     "bars": [[49.998, 50], [250, 49.997], [50, 450], [69.998, 450], [250, 450], [230.003, 450]],
-     "bar_sizes": [20],
-     "concrete": [[0, 0], [0.0005, 8.75], [0.001, 15], [0.0015, 18.75], [0.002, 20],
-       [0.0035, 20]],
-     "squash_strain": 0.002, "steel": [[0, 0], [0.002175, 435], [0.045, 435]],
-     "loads": [\{"thrust": 1000}]}
-    """
+test "a bar may be 0.002 mm short of cover or overlap by that, and no more" {
+  file = ColumnFile {
+    outline: rectangle.outline,
+    bars: "[[49.998, 50], [250, 49.997], [50, 450], [69.998, 450], [250, 450], [230.003, 450]]",
+    sizes: "[20]",
+    loads: `[{"thrust": 1000}]`,
+  }
+
   stdout = """
     Section of 150000 mm² with 6 bars. Moments are about its centroid, (150.0, 250.0).
 
@@ -285,31 +259,30 @@ test "a bar may be 0.002 mm short of cover or overlap by that, and no more" with
     No size is recommended: none of them fits.
 
     """
-  with_tool(() => {
-    expect run_command("-", input: input) == CommandResult { exit_code: 1, stdout }
-  })
+  expect run_on(file) == CommandResult { exit_code: 1, stdout }
 }
 
-test "an L column whose concrete weakens is rated alike when it's turned" with scenarios {
-  input = """
-    \{"outline": [[0, 0], [800, 0], [800, 200], [200, 200], [200, 450], [0, 450]], "cover": 40,
-     "bars": [[50, 50], [750, 50], [750, 150], [150, 150], [150, 400], [50, 400]],
-     "bar_sizes": [16, 25],
-     "concrete": [[0, 0], [0.0004, 4.788], [0.0008, 8.512], [0.0012, 11.172], [0.0016, 12.768],
-       [0.002, 13.3], [0.0038, 11.305]],
-     "steel": [[0, 0], [0.002175, 435], [0.025, 435]],
-     "loads": [\{"thrust": 2682, "mx": 43.4, "my": -171.2}]}
-    """
-  turned = """
-    \{"outline": [[0, 0], [0, 800], [-200, 800], [-200, 200], [-450, 200], [-450, 0]],
-     "cover": 40,
-     "bars": [[-50, 50], [-50, 750], [-150, 750], [-150, 150], [-400, 150], [-400, 50]],
-     "bar_sizes": [16, 25],
-     "concrete": [[0, 0], [0.0004, 4.788], [0.0008, 8.512], [0.0012, 11.172], [0.0016, 12.768],
-       [0.002, 13.3], [0.0038, 11.305]],
-     "steel": [[0, 0], [0.002175, 435], [0.025, 435]],
-     "loads": [\{"thrust": 2682, "mx": -171.2, "my": -43.4}]}
-    """
+test "an L column whose concrete weakens is rated alike when it's turned" {
+  file = ColumnFile {
+    outline: "[[0, 0], [800, 0], [800, 200], [200, 200], [200, 450], [0, 450]]",
+    bars: "[[50, 50], [750, 50], [750, 150], [150, 150], [150, 400], [50, 400]]",
+    sizes: "[16, 25]",
+    concrete: """
+      [[0, 0], [0.0004, 4.788], [0.0008, 8.512], [0.0012, 11.172], [0.0016, 12.768], [0.002, 13.3],
+       [0.0038, 11.305]]
+      """,
+    squash_strain: none,
+    steel: "[[0, 0], [0.002175, 435], [0.025, 435]]",
+    loads: `[{"thrust": 2682, "mx": 43.4, "my": -171.2}]`,
+  }
+
+  turned = ColumnFile {
+    ..file,
+    outline: "[[0, 0], [0, 800], [-200, 800], [-200, 200], [-450, 200], [-450, 0]]",
+    bars: "[[-50, 50], [-50, 750], [-150, 750], [-150, 150], [-400, 150], [-400, 50]]",
+    loads: `[{"thrust": 2682, "mx": -171.2, "my": -43.4}]`,
+  }
+
   stdout = """
     Section of 210000 mm² with 6 bars. Moments are about its centroid, (328.6, 153.6).
 
@@ -328,20 +301,22 @@ test "an L column whose concrete weakens is rated alike when it's turned" with s
     Recommended: 16 mm bars.
 
     """
-  with_tool(() => {
-    expect run_command("- --size 25", input: input) == CommandResult { exit_code: 1, stdout }
-    expect run_command("- --size 25", input: turned)
-      == CommandResult { exit_code: 1, stdout: stdout.replace("(328.6, 153.6)", "(-153.6, 328.6)") }
-  })
+  expect run_on(file, "--size 25") == CommandResult { exit_code: 1, stdout }
+  expect run_on(turned, "--size 25")
+    == CommandResult { exit_code: 1, stdout: stdout.replace("(328.6, 153.6)", "(-153.6, 328.6)") }
 }
 
-test "a weaker state that's reached only after the peak doesn't count" with scenarios {
-  input = """
-    \{"outline": [[0, 0], [300, 0], [300, 500], [0, 500]], "cover": 35,
-     "bars": [[50, 50], [250, 50], [250, 450], [50, 450]], "bar_sizes": [20, 25, 32],
-     "concrete": [[0, 0], [0.002, 20], [0.004, 4], [0.006, 4]],
-     "steel": [[0, 0], [0.0025, 500], [0.05, 500]], "loads": [\{"thrust": 3400}]}
-    """
+// Its concrete falls to a fifth of its peak. 32 mm bars lack its cover, so `--size 32` gives a
+// report with no curves.
+const falling_rectangle = ColumnFile {
+  ..rectangle,
+  cover: 35,
+  sizes: "[20, 25, 32]",
+  concrete: "[[0, 0], [0.002, 20], [0.004, 4], [0.006, 4]]",
+}
+
+test "a weaker state that's reached only after the peak doesn't count" {
+  file = ColumnFile { ..falling_rectangle, loads: `[{"thrust": 3400}]` }
   stdout = """
     Section of 150000 mm² with 4 bars. Moments are about its centroid, (150.0, 250.0).
 
@@ -360,19 +335,15 @@ test "a weaker state that's reached only after the peak doesn't count" with scen
     Recommended: 20 mm bars.
 
     """
-  with_tool(() => {
-    expect run_command("- --size 32", input: input) == CommandResult { exit_code: 1, stdout }
-  })
+  expect run_on(file, "--size 32") == CommandResult { exit_code: 1, stdout }
 }
 
-test "a peak that comes before any strain limit is the capacity" with scenarios {
-  input = """
-    \{"outline": [[0, 0], [300, 0], [300, 500], [0, 500]], "cover": 35,
-     "bars": [[50, 50], [250, 50], [250, 450], [50, 450]], "bar_sizes": [20, 25, 32],
-     "concrete": [[0, 0], [0.002, 20], [0.004, 4], [0.006, 4]],
-     "steel": [[0, 0], [0.0025, 500], [0.05, 500]],
-     "loads": [\{"thrust": 1500, "mx": 100}, \{"thrust": 2500, "mx": 105, "my": 32}]}
-    """
+test "a peak that comes before any strain limit is the capacity" {
+  file = ColumnFile {
+    ..falling_rectangle,
+    loads: `[{"thrust": 1500, "mx": 100}, {"thrust": 2500, "mx": 105, "my": 32}]`,
+  }
+
   stdout = """
     Section of 150000 mm² with 4 bars. Moments are about its centroid, (150.0, 250.0).
 
@@ -391,18 +362,18 @@ test "a peak that comes before any strain limit is the capacity" with scenarios 
     Recommended: 25 mm bars.
 
     """
-  with_tool(() => {
-    expect run_command("- --size 32", input: input) == CommandResult { exit_code: 1, stdout }
-  })
+  expect run_on(file, "--size 32") == CommandResult { exit_code: 1, stdout }
 }
 
-test "a dip that the section recovers from doesn't end its capacity" with scenarios {
-  input = """
-    \{"outline": [[0, 0], [300, 0], [300, 500], [0, 500]], "cover": 35,
-     "bars": [[50, 50], [250, 50], [250, 450], [50, 450]], "bar_sizes": [20, 32],
-     "concrete": [[0, 0], [0.002, 20], [0.0035, 20]],
-     "steel": [[0, 0], [0.0025, 500], [0.004, 450], [0.02, 600]], "loads": [\{"mx": 148}]}
-    """
+test "a dip that the section recovers from doesn't end its capacity" {
+  file = ColumnFile {
+    ..rectangle,
+    cover: 35,
+    sizes: "[20, 32]",
+    steel: "[[0, 0], [0.0025, 500], [0.004, 450], [0.02, 600]]",
+    loads: `[{"mx": 148}]`,
+  }
+
   stdout = """
     Section of 150000 mm² with 4 bars. Moments are about its centroid, (150.0, 250.0).
 
@@ -420,12 +391,10 @@ test "a dip that the section recovers from doesn't end its capacity" with scenar
     Recommended: 20 mm bars.
 
     """
-  with_tool(() => {
-    expect run_command("- --size 32", input: input) == CommandResult { exit_code: 1, stdout }
-  })
+  expect run_on(file, "--size 32") == CommandResult { exit_code: 1, stdout }
 }
 
-test "the whole report for a column whose curves never fall" with scenarios {
+test "the whole report for a column whose curves never fall" {
   stdout = """
     Section of 240000 mm² with 8 bars. Moments are about its centroid, (200.0, 300.0).
 
@@ -565,22 +534,16 @@ test "the whole report for a column whose curves never fall" with scenarios {
     Recommended: 25 mm bars.
 
     """
-  with_tool(() => {
-    expect run_command("column.json") == CommandResult { exit_code: 0, stdout }
-  })
+  expect run_with("column.json") == CommandResult { exit_code: 0, stdout }
 }
 
-test "concrete that falls to a fifth gets all three curves, which show its capacity"
-    with scenarios {
-  input =
-    rectangle("", "[20]", `[{"thrust": 3400}]`).replace("[0.0035, 20]", "[0.004, 4], [0.006, 4]")
-  with_tool(() => {
-    result = run_command("- --size 20 --thrust 2500", input: input)
-    expect from_heading(result, "N against Mx\n")[26].starts_with("0.0 3477.5 ")
-    expect from_heading(result, "N against My\n")[26].starts_with("0.0 3477.5 ")
-    lines = from_heading(result, "My against Mx at 2500.0 kN\n")
-    expect lines[23] == "-121.7 Mx kNm 121.7" and lines[0].starts_with("My kNm 66.1 ")
-  })
+test "concrete that falls to a fifth gets all three curves, which show its capacity" {
+  file = ColumnFile { ..falling_rectangle, sizes: "[20]", loads: `[{"thrust": 3400}]` }
+  result = run_on(file, "--size 20 --thrust 2500")
+  expect from_heading(result, "N against Mx\n")[26].starts_with("0.0 3477.5 ")
+  expect from_heading(result, "N against My\n")[26].starts_with("0.0 3477.5 ")
+  lines = from_heading(result, "My against Mx at 2500.0 kN\n")
+  expect lines[23] == "-121.7 Mx kNm 121.7" and lines[0].starts_with("My kNm 66.1 ")
 }
 
 // The output from the table of load cases on, or else from that of the bar sizes.
@@ -597,7 +560,7 @@ fn mark(result: CommandResult, heading: Str) -> (Int, Int)? {
   (row, try lines[row].find('X'))
 }
 
-test "the example needs 32 mm bars as a 6 m column" with scenarios {
+test "the example needs 32 mm bars as a 6 m column" {
   expected = """
     Load cases with 32 mm bars
     #  Case        Thrust kN  Mx kNm  My kNm  Check    Design Mx  Design My  Share  Result  Axis angle  Depth mm
@@ -628,27 +591,23 @@ test "the example needs 32 mm bars as a 6 m column" with scenarios {
     Recommended: 32 mm bars.
 
     """
-  with_tool(() => {
-    result = run_command("-", input: slender_example)
-    expect result.exit_code == 0 and result.stderr == ""
-    expect tables(result) == expected
-    expect mark(result, "My against Mx at 2400.0 kN, with case 2 as X\n") == (9, 68)
-  })
+  result = run_with("-", slender_example)
+  expect result.exit_code == 0 and result.stderr == ""
+  expect tables(result) == expected
+  expect mark(result, "My against Mx at 2400.0 kN, with case 2 as X\n") == (9, 68)
 }
 
-test "a column with no length still has its least eccentricity" with scenarios {
-  input = """
-    \{"outline": [[0, 0], [400, 0], [400, 600], [0, 600]], "cover": 40,
-     "bars": [[56, 56], [200, 56], [344, 56], [344, 300], [344, 544], [200, 544], [56, 544],
-       [56, 300]], "bar_sizes": [25, 32],
-     "concrete": [[0, 0], [0.0005, 8.75], [0.001, 15], [0.0015, 18.75], [0.002, 20], [0.0035, 20]],
-     "squash_strain": 0.002, "steel": [[0, 0], [0.002175, 435], [0.045, 435]],
-     "loads": [\{"name": "squash", "thrust": 6200},
+test "a column with no length still has its least eccentricity" {
+  file = ColumnFile {
+    sizes: "[25, 32]",
+    member: samples.member(0.0, 0.0),
+    loads: """
+      [\{"name": "squash", "thrust": 6200},
        \{"name": "nearly central", "thrust": 5000, "mx": 150, "my": -10},
-       \{"name": "at the least", "thrust": 5000, "mx": -100, "my": 100}, \{"name": "nothing"}],
-     "member": \{"lengths": [0, 0], "eccentricities": [20, 20],
-       "concrete_modulus": 6000, "steel_modulus": 200000}}
-    """
+       \{"name": "at the least", "thrust": 5000, "mx": -100, "my": 100}, \{"name": "nothing"}]
+      """,
+  }
+
   expected = """
     Load cases with 25 mm bars
     #  Case            Thrust kN  Mx kNm  My kNm  Check    Design Mx  Design My   Share  Result  Axis angle  Depth mm
@@ -665,26 +624,29 @@ test "a column with no length still has its least eccentricity" with scenarios {
     Recommended: 32 mm bars.
 
     """
-  with_tool(() => {
-    result = run_command("- --size 25", input: input)
-    expect result.exit_code == 1 and result.stderr == ""
-    expect tables(result) == expected
-    expect mark(result, "My against Mx at 6200.0 kN, with case 1 as X\n") == (0, 46)
-  })
+  result = run_on(file, "--size 25")
+  expect result.exit_code == 1 and result.stderr == ""
+  expect tables(result) == expected
+  expect mark(result, "My against Mx at 6200.0 kN, with case 1 as X\n") == (0, 46)
 }
 
-test "an L column bows both ways, and buckles with its lightest bars" with scenarios {
-  input = """
-    \{"outline": [[0, 0], [600, 0], [600, 200], [200, 200], [200, 600], [0, 600]], "cover": 30,
-     "bars": [[50, 50], [550, 50], [550, 150], [150, 150], [150, 550], [50, 550], [50, 150],
-       [150, 50]], "bar_sizes": [12, 16, 25, 32],
-     "concrete": [[0, 0], [0.0005, 8.75], [0.001, 15], [0.0015, 18.75], [0.002, 20], [0.0035, 20]],
-     "squash_strain": 0.002, "steel": [[0, 0], [0.002175, 435], [0.045, 435]],
-     "member": \{"lengths": [9000, 9000], "eccentricities": [20, 20],
-       "concrete_modulus": 6000, "steel_modulus": 200000},
-     "loads": [\{"name": "light", "thrust": 900, "mx": 60}, \{"name": "heavy", "thrust": 2900},
-       \{"name": "heavier", "thrust": 3000, "my": 15}]}
-    """
+const ell = ColumnFile {
+  outline: "[[0, 0], [600, 0], [600, 200], [200, 200], [200, 600], [0, 600]]",
+  cover: 30,
+  bars: "[[50, 50], [550, 50], [550, 150], [150, 150], [150, 550], [50, 550], [50, 150], [150, 50]]",
+}
+
+test "an L column bows both ways, and buckles with its lightest bars" {
+  file = ColumnFile {
+    ..ell,
+    sizes: "[12, 16, 25, 32]",
+    member: samples.member(9000.0, 9000.0),
+    loads: """
+      [\{"name": "light", "thrust": 900, "mx": 60}, \{"name": "heavy", "thrust": 2900},
+       \{"name": "heavier", "thrust": 3000, "my": 15}]
+      """,
+  }
+
   expected = """
     Load cases with 16 mm bars
     #  Case     Thrust kN  Mx kNm  My kNm  Check    Design Mx  Design My   Share  Result  Axis angle  Depth mm
@@ -702,28 +664,31 @@ test "an L column bows both ways, and buckles with its lightest bars" with scena
     Recommended: 25 mm bars.
 
     """
-  with_tool(() => {
-    result = run_command("- --size 16", input: input)
-    expect result.exit_code == 1 and result.stderr == ""
-    expect tables(result) == expected
-    expect mark(result, "My against Mx at 3000.0 kN, with case 3 as X\n") == (0, 78)
-  })
+  result = run_on(file, "--size 16")
+  expect result.exit_code == 1 and result.stderr == ""
+  expect tables(result) == expected
+  expect mark(result, "My against Mx at 3000.0 kN, with case 3 as X\n") == (0, 78)
 }
 
-test "with uneven bars, the least moment counts on the weaker side" with scenarios {
-  input = """
-    \{"outline": [[0, 0], [300, 0], [300, 500], [0, 500]], "cover": 35,
-     "bars": [[55, 55], [245, 55], [55, 445], [118, 445], [182, 445], [245, 445]],
-     "bar_sizes": [20, 25],
-     "concrete": [[0, 0], [0.0005, 8.75], [0.001, 15], [0.0015, 18.75], [0.002, 20], [0.0035, 20]],
-     "squash_strain": 0.002, "steel": [[0, 0], [0.002175, 435], [0.045, 435]],
-     "member": \{"lengths": [4000, 0], "eccentricities": [20, 0],
-       "concrete_modulus": 6000, "steel_modulus": 200000},
-     "loads": [\{"name": "toward the bars", "thrust": 3000, "mx": 20},
+const uneven_bars = ColumnFile {
+  outline: rectangle.outline,
+  cover: 35,
+  bars: "[[55, 55], [245, 55], [55, 445], [118, 445], [182, 445], [245, 445]]",
+}
+
+test "with uneven bars, the least moment counts on the weaker side" {
+  file = ColumnFile {
+    ..uneven_bars,
+    sizes: "[20, 25]",
+    member: Member { ..samples.member(4000.0, 0.0), eccentricities: (20.0, 0.0) },
+    loads: """
+      [\{"name": "toward the bars", "thrust": 3000, "mx": 20},
        \{"name": "away", "thrust": 2500, "mx": -140, "cmx": 0.9},
        \{"name": "reversing", "thrust": 2500, "mx": -140, "cmx": 0.3},
-       \{"name": "pull", "thrust": -300, "mx": -40}]}
-    """
+       \{"name": "pull", "thrust": -300, "mx": -40}]
+      """,
+  }
+
   expected = """
     Load cases with 20 mm bars
     #  Case             Thrust kN  Mx kNm  My kNm  Check    Design Mx  Design My  Share  Result  Axis angle  Depth mm
@@ -740,25 +705,22 @@ test "with uneven bars, the least moment counts on the weaker side" with scenari
     Recommended: 20 mm bars.
 
     """
-  with_tool(() => {
-    result = run_command("-", input: input)
-    expect result.exit_code == 0 and result.stderr == ""
-    expect tables(result) == expected
-    expect mark(result, "My against Mx at 3000.0 kN, with case 1 as X\n") == (11, 18)
-  })
+  result = run_on(file)
+  expect result.exit_code == 0 and result.stderr == ""
+  expect tables(result) == expected
+  expect mark(result, "My against Mx at 3000.0 kN, with case 1 as X\n") == (11, 18)
 }
 
-test "bowing towards the stronger side doesn't lower a share" with scenarios {
-  input = """
-    \{"outline": [[0, 0], [300, 0], [300, 500], [0, 500]], "cover": 35,
-     "bars": [[55, 55], [245, 55], [55, 445], [118, 445], [182, 445], [245, 445]],
-     "bar_sizes": [25, 32, 50],
-     "concrete": [[0, 0], [0.0005, 8.75], [0.001, 15], [0.0015, 18.75], [0.002, 20], [0.0038, 17]],
-     "steel": [[0, 0], [0.002175, 435], [0.045, 435]],
-     "member": \{"lengths": [3000, 0], "eccentricities": [0, 0],
-       "concrete_modulus": 6000, "steel_modulus": 200000},
-     "loads": [\{"name": "toward the bars", "thrust": 3900, "mx": 30}]}
-    """
+test "bowing towards the stronger side doesn't lower a share" {
+  file = ColumnFile {
+    ..uneven_bars,
+    sizes: "[25, 32, 50]",
+    concrete: "[[0, 0], [0.0005, 8.75], [0.001, 15], [0.0015, 18.75], [0.002, 20], [0.0038, 17]]",
+    squash_strain: none,
+    member: Member { ..samples.member(3000.0, 0.0), eccentricities: (0.0, 0.0) },
+    loads: `[{"name": "toward the bars", "thrust": 3900, "mx": 30}]`,
+  }
+
   expected = """
     Bar sizes
      Size  Steel mm²  Steel  Buckling kN  Worst case  Share  Result
@@ -777,26 +739,22 @@ test "bowing towards the stronger side doesn't lower a share" with scenarios {
     Recommended: 25 mm bars.
 
     """
-  with_tool(() => {
-    result = run_command("- --size 50", input: input)
-    expect result.exit_code == 1 and result.stderr == ""
-    expect tables(result) == expected
-  })
+  result = run_on(file, "--size 50")
+  expect result.exit_code == 1 and result.stderr == ""
+  expect tables(result) == expected
 }
 
-test "if every size buckles, the one that's nearest to standing is shown" with scenarios {
-  input = """
-    \{"outline": [[0, 0], [600, 0], [600, 200], [200, 200], [200, 600], [0, 600]], "cover": 30,
-     "bars": [[50, 50], [550, 50], [550, 150], [150, 150], [150, 550], [50, 550], [50, 150],
-       [150, 50]], "bar_sizes": [12, 20, 16],
-     "concrete": [[0, 0], [0.0005, 8.75], [0.001, 15], [0.0015, 18.75], [0.002, 20], [0.0035, 20]],
-     "squash_strain": 0.002, "steel": [[0, 0], [0.002175, 435], [0.045, 435]],
-     "member": \{"lengths": [12000, 10000], "eccentricities": [20, 20],
-       "concrete_modulus": 5000, "steel_modulus": 200000},
-     "loads": [\{"name": "dead", "thrust": 2500, "mx": 40},
-       \{"name": "live", "thrust": 3200, "mx": 40},
-       \{"name": "roof", "thrust": 400, "mx": 40, "my": -30}]}
-    """
+test "if every size buckles, the one that's nearest to standing is shown" {
+  file = ColumnFile {
+    ..ell,
+    sizes: "[12, 20, 16]",
+    member: Member { ..samples.member(12_000.0, 10_000.0), concrete_modulus: 5000.0 },
+    loads: """
+      [\{"name": "dead", "thrust": 2500, "mx": 40}, \{"name": "live", "thrust": 3200, "mx": 40},
+       \{"name": "roof", "thrust": 400, "mx": 40, "my": -30}]
+      """,
+  }
+
   expected = """
     Load cases with 20 mm bars
     #  Case  Thrust kN  Mx kNm  My kNm  Check   Design Mx  Design My    Share  Result  Axis angle  Depth mm
@@ -813,65 +771,63 @@ test "if every size buckles, the one that's nearest to standing is shown" with s
     No size is recommended: none that fits passes every load case.
 
     """
-  with_tool(() => {
-    result = run_command("-", input: input)
-    expect result.exit_code == 1 and result.stderr == ""
-    expect tables(result) == expected
-    expect mark(result, "My against Mx at 3200.0 kN\n") is none
-  })
+  result = run_on(file)
+  expect result.exit_code == 1 and result.stderr == ""
+  expect tables(result) == expected
+  expect mark(result, "My against Mx at 3200.0 kN\n") is none
 }
 
-test "a factor without a member, or a length below 0, exits with 2" with scenarios {
-  with_tool(() => {
-    factored = rectangle("", "[20]", `[{"name": "a", "thrust": 2000, "mx": 50, "cmx": 0.6}]`)
-    expect run_command("-", input: factored)
-      == CommandResult { exit_code: 2, stderr: "colcap: \"loads[0].cmx\": needs a member\n" }
-    expect run_command("-", input: slender_example.replace("[6000, 4500]", "[4000, -1]"))
-      == CommandResult {
-        exit_code: 2,
-        stderr: "colcap: \"member.lengths[1]\": must be from 0 to 100,000 mm\n",
-      }
-  })
+test "a factor without a member, or a length below 0, exits with 2" {
+  loads = `[{"name": "a", "thrust": 2000, "mx": 50, "cmx": 0.6}]`
+  expect run_on(ColumnFile { ..rectangle, loads })
+    == CommandResult { exit_code: 2, stderr: "colcap: \"loads[0].cmx\": needs a member\n" }
+  expect run_with("-", slender_example.replace("[6000, 4500]", "[4000, -1]")) == CommandResult {
+    exit_code: 2,
+    stderr: "colcap: \"member.lengths[1]\": must be from 0 to 100,000 mm\n",
+  }
 }
 
-test "a size that passes without the least steel is too light, and is stepped up from"
-    with scenarios {
-  input = with_least_steel(rectangle("", "[25, 12, 41, 16, 20]", `[{"thrust": -300}]`), "0.84")
-  with_tool(() => {
-    result = run_command("-", input: input)
-    expect result.exit_code == 0 and result.stdout.contains("Load cases with 25 mm bars")
-    expect from_heading(result, "Bar sizes\n")[1..=5] == [
-      "25 mm 1963 1.31% 1 30.6% passes",
-      "12 mm 452 0.30% 1 132.6% FAILS",
-      "41 mm 5281 3.52% refused",
-      "16 mm 804 0.54% 1 74.6% too light",
-      "20 mm 1257 0.84% 1 47.7% too light",
-    ]
-    expect result.stdout.ends_with(
-      "\nRecommended: 25 mm bars, up from 16 mm for the least steel.\n"
-    )
-  })
+test "a size that passes without the least steel is too light, and is stepped up from" {
+  file = ColumnFile {
+    ..rectangle,
+    sizes: "[25, 12, 41, 16, 20]",
+    loads: `[{"thrust": -300}]`,
+    least_steel: "0.84",
+  }
+
+  result = run_on(file)
+  expect result.exit_code == 0 and result.stdout.contains("Load cases with 25 mm bars")
+  expect from_heading(result, "Bar sizes\n")[1..=5] == [
+    "25 mm 1963 1.31% 1 30.6% passes",
+    "12 mm 452 0.30% 1 132.6% FAILS",
+    "41 mm 5281 3.52% refused",
+    "16 mm 804 0.54% 1 74.6% too light",
+    "20 mm 1257 0.84% 1 47.7% too light",
+  ]
+  expect result.stdout.ends_with("\nRecommended: 25 mm bars, up from 16 mm for the least steel.\n")
 }
 
-test "if each size with enough steel is refused or fails, the lightest that passes is shown"
-    with scenarios {
-  refused = rectangle("", "[41, 20, 16]", `[{"thrust": -300}]`)
+test "if each size with enough steel is refused or fails, the lightest that passes is shown" {
+  refused = ColumnFile { ..rectangle, sizes: "[41, 20, 16]", loads: `[{"thrust": -300}]` }
 
   // With all of the bars on one face, 16 mm bars carry this thrust and 25 mm bars don't.
-  failing =
-    rectangle("", "[25, 16]", `[{"thrust": 2990}]`).replace("[50, 50], [250, 50]", "[150, 450]")
-  input = with_least_steel(each(refused, failing), "0.9")
-  with_tool(() => {
-    result = run_command("-", input: input)
-    expect result.exit_code == 1 and result.stdout.contains("Load cases with 16 mm bars")
-    expect result.stdout.ends_with(
-      "\nNo size is recommended: none with enough steel fits and passes every load case.\n"
-    )
-  })
+  failing = ColumnFile {
+    ..rectangle,
+    bars: "[[150, 450], [250, 450], [50, 450]]",
+    sizes: "[25, 16]",
+    loads: `[{"thrust": 2990}]`,
+  }
+
+  file = ColumnFile { ..each(refused, failing), least_steel: "0.9" }
+  result = run_on(file)
+  expect result.exit_code == 1 and result.stdout.contains("Load cases with 16 mm bars")
+  expect result.stdout.ends_with(
+    "\nNo size is recommended: none with enough steel fits and passes every load case.\n"
+  )
 }
 
-test "the example gets no size if only one that's refused has 2% of steel" with scenarios {
-  input = with_least_steel(example.replace("[16, 20, 25, 32, 40]", "[25, 40]"), "2")
+test "the example gets no size if only one that's refused has 2% of steel" {
+  file = ColumnFile { sizes: "[25, 40]", least_steel: "2" }
   expected = """
     Load cases with 25 mm bars
     #  Case        Thrust kN  Mx kNm  My kNm  Share  Result  Axis angle  Depth mm
@@ -898,28 +854,28 @@ test "the example gets no size if only one that's refused has 2% of steel" with 
     No size is recommended: none with enough steel fits and passes every load case.
 
     """
-  with_tool(() => {
-    result = run_command("-", input: input)
-    expect result.exit_code == 1 and tables(result) == expected
-  })
+  result = run_on(file)
+  expect result.exit_code == 1 and tables(result) == expected
 }
 
-test "if no size passes or none fits, the least steel changes nothing" with scenarios {
-  input = rectangle("", each("[16, 20, 12]", "[41]"), `[{"thrust": -900}]`)
-  least = each("0.6", "100")
-  with_tool(() => {
-    expect run_command("-", input: with_least_steel(input, least)) == run_command("-", input: input)
-  })
+test "if no size passes or none fits, the least steel changes nothing" {
+  file = ColumnFile {
+    ..rectangle,
+    sizes: each("[16, 20, 12]", "[41]"),
+    loads: `[{"thrust": -900}]`,
+  }
+
+  expect run_on(ColumnFile { ..file, least_steel: each("0.6", "100") }) == run_on(file)
 }
 
 // The example's section under 2000 kN alone.
-fn lightly_loaded(sizes: Str, least_steel: Str) -> Text {
-  section = example.cut_text(`"loads"`).0.replace("[16, 20, 25, 32, 40]", sizes)
-  with_least_steel(section + `"loads": [{"name": "gravity", "thrust": 2000}]}`, least_steel)
+const lightly_loaded = ColumnFile {
+  sizes: "[12, 16, 20, 25]",
+  loads: `[{"name": "gravity", "thrust": 2000}]`,
 }
 
-test "a lightly loaded column steps up to 1% of steel" with scenarios {
-  input = lightly_loaded("[12, 16, 20, 25]", "1")
+test "a lightly loaded column steps up to 1% of steel" {
+  file = ColumnFile { ..lightly_loaded, least_steel: "1" }
   expected = """
     Load cases with 20 mm bars
     #  Case     Thrust kN  Mx kNm  My kNm  Share  Result  Axis angle  Depth mm
@@ -935,15 +891,13 @@ test "a lightly loaded column steps up to 1% of steel" with scenarios {
     Recommended: 20 mm bars, up from 12 mm for the least steel.
 
     """
-  with_tool(() => {
-    result = run_command("-", input: input)
-    expect result.exit_code == 0 and result.stderr == ""
-    expect tables(result) == expected
-  })
+  result = run_on(file)
+  expect result.exit_code == 0 and result.stderr == ""
+  expect tables(result) == expected
 }
 
-test "--size can show a size that's too light, whose cases still pass" with scenarios {
-  input = lightly_loaded("[12, 16, 20, 25]", "1")
+test "--size can show a size that's too light, whose cases still pass" {
+  file = ColumnFile { ..lightly_loaded, least_steel: "1" }
   expected = """
     Load cases with 16 mm bars
     #  Case     Thrust kN  Mx kNm  My kNm  Share  Result  Axis angle  Depth mm
@@ -959,22 +913,18 @@ test "--size can show a size that's too light, whose cases still pass" with scen
     Recommended: 20 mm bars, up from 12 mm for the least steel.
 
     """
-  with_tool(() => {
-    result = run_command("- --size 16", input: input)
-    expect result.exit_code == 1 and result.stderr == ""
-    expect tables(result) == expected
-  })
+  result = run_on(file, "--size 16")
+  expect result.exit_code == 1 and result.stderr == ""
+  expect tables(result) == expected
 }
 
-test "the example already has 1% of steel, so its report stays as it is" with scenarios {
-  input = with_least_steel(example, each("0", "1"))
-  with_tool(() => {
-    expect run_command("-", input: input) == run_command("column.json")
-  })
+test "the example already has 1% of steel, so its report stays as it is" {
+  file = ColumnFile { least_steel: each("0", "1") }
+  expect run_on(file) == run_with("column.json")
 }
 
-test "if no size has enough steel, the lightest that passes is shown" with scenarios {
-  input = lightly_loaded("[16, 12]", "1")
+test "if no size has enough steel, the lightest that passes is shown" {
+  file = ColumnFile { ..lightly_loaded, sizes: "[16, 12]", least_steel: "1" }
   expected = """
     Load cases with 12 mm bars
     #  Case     Thrust kN  Mx kNm  My kNm  Share  Result  Axis angle  Depth mm
@@ -988,25 +938,22 @@ test "if no size has enough steel, the lightest that passes is shown" with scena
     No size is recommended: none has enough steel.
 
     """
-  with_tool(() => {
-    result = run_command("-", input: input)
-    expect result.exit_code == 1 and result.stderr == ""
-    expect tables(result) == expected
-  })
+  result = run_on(file)
+  expect result.exit_code == 1 and result.stderr == ""
+  expect tables(result) == expected
 }
 
-test "a member steps up too, past a size whose steel only rounds to the least" with scenarios {
-  input = """
-    \{"outline": [[0, 0], [400, 0], [400, 600], [0, 600]], "cover": 40,
-     "bars": [[56, 56], [200, 56], [344, 56], [344, 300], [344, 544], [200, 544], [56, 544],
-       [56, 300]], "bar_sizes": [32, 25, 16, 20], "least_steel": 1.05,
-     "concrete": [[0, 0], [0.0005, 8.75], [0.001, 15], [0.0015, 18.75], [0.002, 20], [0.0035, 20]],
-     "squash_strain": 0.002, "steel": [[0, 0], [0.002175, 435], [0.045, 435]],
-     "member": \{"lengths": [6000, 4500], "eccentricities": [20, 20],
-       "concrete_modulus": 6000, "steel_modulus": 200000},
-     "loads": [\{"name": "gravity", "thrust": 3000, "mx": 90, "my": 60},
-       \{"name": "wind", "thrust": 1500, "mx": 260, "my": -40, "cmx": 0.6}]}
-    """
+test "a member steps up too, past a size whose steel only rounds to the least" {
+  file = ColumnFile {
+    sizes: "[32, 25, 16, 20]",
+    member: samples.member(6000.0, 4500.0),
+    least_steel: "1.05",
+    loads: """
+      [\{"name": "gravity", "thrust": 3000, "mx": 90, "my": 60},
+       \{"name": "wind", "thrust": 1500, "mx": 260, "my": -40, "cmx": 0.6}]
+      """,
+  }
+
   expected = """
     Load cases with 25 mm bars
     #  Case     Thrust kN  Mx kNm  My kNm  Check   Design Mx  Design My  Share  Result  Axis angle  Depth mm
@@ -1023,23 +970,23 @@ test "a member steps up too, past a size whose steel only rounds to the least" w
     Recommended: 25 mm bars, up from 16 mm for the least steel.
 
     """
-  with_tool(() => {
-    result = run_command("-", input: input)
-    expect result.exit_code == 0 and result.stderr == ""
-    expect tables(result) == expected
-  })
+  result = run_on(file)
+  expect result.exit_code == 0 and result.stderr == ""
+  expect tables(result) == expected
 }
 
-test "an L column's least steel is a part of its own area" with scenarios {
-  input = """
-    \{"outline": [[0, 0], [700, 0], [700, 250], [250, 250], [250, 500], [0, 500]], "cover": 40,
-     "bars": [[60, 60], [640, 60], [640, 190], [190, 190], [190, 440], [60, 440]],
-     "bar_sizes": [25, 10, 32, 20, 16], "least_steel": 0.8,
-     "concrete": [[0, 0], [0.0005, 8.75], [0.001, 15], [0.0015, 18.75], [0.002, 20], [0.0035, 20]],
-     "squash_strain": 0.002, "steel": [[0, 0], [0.002175, 435], [0.045, 435]],
-     "loads": [\{"name": "roof", "thrust": 900, "mx": 40, "my": -30},
-       \{"name": "wind", "thrust": 300, "mx": -90, "my": 60}]}
-    """
+test "an L column's least steel is a part of its own area" {
+  file = ColumnFile {
+    outline: "[[0, 0], [700, 0], [700, 250], [250, 250], [250, 500], [0, 500]]",
+    bars: "[[60, 60], [640, 60], [640, 190], [190, 190], [190, 440], [60, 440]]",
+    sizes: "[25, 10, 32, 20, 16]",
+    least_steel: "0.8",
+    loads: """
+      [\{"name": "roof", "thrust": 900, "mx": 40, "my": -30},
+       \{"name": "wind", "thrust": 300, "mx": -90, "my": 60}]
+      """,
+  }
+
   expected = """
     Load cases with 25 mm bars
     #  Case  Thrust kN  Mx kNm  My kNm  Share  Result  Axis angle  Depth mm
@@ -1057,63 +1004,49 @@ test "an L column's least steel is a part of its own area" with scenarios {
     Recommended: 25 mm bars, up from 10 mm for the least steel.
 
     """
-  with_tool(() => {
-    result = run_command("-", input: input)
-    expect result.exit_code == 0 and result.stderr == ""
-    expect tables(result) == expected
-  })
+  result = run_on(file)
+  expect result.exit_code == 0 and result.stderr == ""
+  expect tables(result) == expected
 }
 
-test "a least steel above 100% exits with 2" with scenarios {
-  with_tool(() => {
-    expect run_command("-", input: lightly_loaded("[12, 16, 20, 25]", "100.5"))
-      == CommandResult { exit_code: 2, stderr: "colcap: \"least_steel\": must be from 0 to 100\n" }
-  })
+test "a least steel above 100% exits with 2" {
+  expect run_on(ColumnFile { ..lightly_loaded, least_steel: "100.5" })
+    == CommandResult { exit_code: 2, stderr: "colcap: \"least_steel\": must be from 0 to 100\n" }
 }
 
-test "a plain rectangle gets its moment curve at zero thrust, with its bars in either order"
-    with scenarios {
-  inputs = [
-    "[[60, 60], [60, 690], [150, 60], [150, 690], [240, 60], [240, 690]]",
-    "[[240, 690], [240, 60], [150, 690], [150, 60], [60, 690], [60, 60]]",
-  ].map(bars => {
-    outline = "[[0, 0], [300, 0], [300, 750], [0, 750]]"
-    column_file(outline, bars, "[25]", `[{"name": "bending", "mx": 300}]`)
-  })
+test "a plain rectangle gets its moment curve at zero thrust, with its bars in either order" {
+  file = ColumnFile {
+    outline: "[[0, 0], [300, 0], [300, 750], [0, 750]]",
+    bars: "[[60, 60], [60, 690], [150, 60], [150, 690], [240, 60], [240, 690]]",
+    sizes: "[25]",
+    loads: `[{"name": "bending", "mx": 300}]`,
+  }
 
-  with_tool(() => {
-    result = run_command("-", input: inputs[0])
-    expect from_heading(result, "My against Mx at 0.0 kN, with case 1 as X\n").get(26)
-      == "413.9 0.0 0.0 141.3 -413.9 0.0 0.0 -141.3"
-    expect result.exit_code == 0 and result.stdout.contains("72.5%  passes        0.0°      81.2")
-    expect result == run_command("-", input: inputs[1])
-  })
+  result = run_on(file)
+  expect from_heading(result, "My against Mx at 0.0 kN, with case 1 as X\n").get(26)
+    == "413.9 0.0 0.0 141.3 -413.9 0.0 0.0 -141.3"
+  expect result.exit_code == 0 and result.stdout.contains("72.5%  passes        0.0°      81.2")
+  reversed = "[[240, 690], [240, 60], [150, 690], [150, 60], [60, 690], [60, 60]]"
+  expect result == run_on(ColumnFile { ..file, bars: reversed })
 }
 
-test "a wall, an L and a section with bars on one side get three curves that aren't rough"
-    with scenarios {
-  (input, exit_code, row) = each(
-    (samples.glass_fiber_wall("[10, 50]"), 1, "10 mm 1100 0.12% 1 113.4% FAILS"),
-    (samples.bars_on_one_side("[12, 40]"), 0, "12 mm 339 0.14% 1 94.9% passes"),
-    (samples.hot_rolled_ell("[25, 50]"), 0, "25 mm 2945 0.71% 1 51.8% passes"),
+test "a wall, an L and a section with bars on one side get three curves that aren't rough" {
+  (file, sizes, exit_code, row) = each(
+    (sample_files.glass_fiber_wall, "[10, 50]", 1, "10 mm 1100 0.12% 1 113.4% FAILS"),
+    (sample_files.bars_on_one_side, "[12, 40]", 0, "12 mm 339 0.14% 1 94.9% passes"),
+    (sample_files.hot_rolled_ell, "[25, 50]", 0, "25 mm 2945 0.71% 1 51.8% passes"),
   )
-  with_tool(() => {
-    result = run_command("-", input: input)
-    expect result.exit_code == exit_code and from_heading(result, "Bar sizes\n")[1] == row
-    expect result.stdout.count("\nN kN ") == 2 and result.stdout.count("\nMy kNm ") == 1
-    expect not result.stdout.contains("rough")
-  })
+  result = run_on(ColumnFile { ..file, sizes })
+  expect result.exit_code == exit_code and from_heading(result, "Bar sizes\n")[1] == row
+  expect result.stdout.count("\nN kN ") == 2 and result.stdout.count("\nMy kNm ") == 1
+  expect not result.stdout.contains("rough")
 }
 
-test "a moment curve whose share jumps is drawn, and says under its title that it's rough"
-    with scenarios {
+test "a moment curve whose share jumps is drawn, and says under its title that it's rough" {
   set_time_limit(120s)
-  input = samples.hot_rolled_ell("[25]")
-  with_tool(() => {
-    result = run_command("- --thrust -1075", input: input)
-    lines = from_heading(result, "My against Mx at -1075.0 kN\n")
-    expect lines[0] == "Part of this curve is rough, so go by the shares."
-    expect lines[1].starts_with("My kNm ") and result.stdout.count("rough") == 1
-    expect result.exit_code == 0
-  })
+  result = run_on(sample_files.hot_rolled_ell, "--thrust -1075")
+  lines = from_heading(result, "My against Mx at -1075.0 kN\n")
+  expect lines[0] == "Part of this curve is rough, so go by the shares."
+  expect lines[1].starts_with("My kNm ") and result.stdout.count("rough") == 1
+  expect result.exit_code == 0
 }

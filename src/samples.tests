@@ -2,7 +2,6 @@
 import random
 import ./capacity { Rating }
 import ./checks { Checked, Finding }
-import ./column
 import ./fiber_model
 import ./geometry { Outline, Point }
 import ./layout { Layout }
@@ -12,11 +11,6 @@ import ./section { Forces, Section }
 
 pub const example: Str = embed "../examples/column.json"
 pub const slender_example: Str = embed "../examples/slender.json"
-
-// A column's file with that JSON value as its `least_steel`.
-pub fn with_least_steel(source: Str, value: Str) -> Text {
-  source.replace(`"cover"`, "\"least_steel\": {value}, \"cover\"")
-}
 
 pub fn is_near(actual: F64, expected: F64, tolerance: F64 = 1e-6) -> Bool {
   (actual - expected).abs() <= tolerance
@@ -101,63 +95,6 @@ pub fn Weakening.model(self) -> fiber_model.Model {
   }
 
   model
-}
-
-const plain_steel = "[[0, 0], [0.002175, 435], [0.045, 435]]"
-
-// A column's file with the first example's cover and concrete.
-pub fn column_file(
-  outline: Str,
-  bars: Str,
-  sizes: Str,
-  loads: Str,
-  steel: Str = plain_steel,
-) -> Text {
-  """
-    \{"outline": {outline}, "cover": 40, "bars": {bars}, "bar_sizes": {sizes},
-     "concrete": [[0, 0], [0.0005, 8.75], [0.001, 15], [0.0015, 18.75], [0.002, 20], [0.0035, 20]],
-     "squash_strain": 0.002, "steel": {steel}, "loads": {loads}}
-    """
-}
-
-pub fn glass_fiber_wall(sizes: Str) -> Text {
-  rows = [60, 790, 1520, 2250, 2980, 3710, 4440]
-  bars = (rows.map(y => "[60, {y}]") + rows.map(y => "[140, {y}]")).join(", ")
-  column_file(
-    "[[0, 0], [200, 0], [200, 4500], [0, 4500]]",
-    "[{bars}]",
-    sizes,
-    `[{"name": "uplift", "thrust": -400, "mx": -600}]`,
-    "[[0, 0], [0.015, 750]]",
-  ).replace(`"squash_strain": 0.002, `, "")
-}
-
-pub fn bars_on_one_side(sizes: Str) -> Text {
-  column_file(
-    "[[0, 0], [400, 0], [400, 600], [0, 600]]",
-    "[[56, 56], [200, 56], [344, 56]]",
-    sizes,
-    `[{"name": "uplift", "thrust": -140, "mx": 34.2}]`,
-  )
-}
-
-// Hot-rolled steel, which has a yield plateau.
-pub const plateau_steel = "[[0, 0], [0.0021, 420], [0.01, 420], [0.04, 546], [0.1, 588]]"
-
-pub fn hot_rolled_ell(sizes: Str) -> Text {
-  column_file(
-    "[[0, 0], [1200, 0], [1200, 250], [250, 250], [250, 700], [0, 700]]",
-    "[[60, 60], [1140, 60], [1140, 190], [190, 190], [190, 640], [60, 640]]",
-    sizes,
-    `[{"name": "uplift", "thrust": -350, "mx": 50}]`,
-    plateau_steel,
-  )
-}
-
-// The section that a column's file has with its first size.
-pub fn section_in(file: Str) -> Section {
-  given = column.parse(file)
-  given.section(given.bar_sizes[0])
 }
 
 // Ordinary shapes and materials, which tests draw columns from.
