@@ -1,6 +1,7 @@
 // These tests run the real main on a simulated machine.
 import server/scenarios { CommandResult, run_command, start_command }
 import ./member { Member }
+import ./printed { figure_under, lines_under, mark, tables }
 import ./sample_files { ColumnFile, rectangle }
 import ./samples { example, slender_example }
 
@@ -22,12 +23,6 @@ fn run_on(file: ColumnFile, options: Str = "") -> CommandResult {
   run_with("- {options}", file.text())
 }
 
-// The output from a heading on, with single spaces between the columns.
-fn from_heading(result: CommandResult, heading: Str) -> List<Text> {
-  (_, some(rest)) = result.stdout.cut_text(heading) else return []
-  rest.lines().map(line => line.words().list().join(" "))
-}
-
 test "cases are listed in their order, with shares that were worked out by hand" {
   loads = """
     [\{"name": "z", "thrust": 556.217, "mx": -146.65335}, \{"name": "a", "thrust": 3242.867},
@@ -35,7 +30,7 @@ test "cases are listed in their order, with shares that were worked out by hand"
     """
   result = run_on(ColumnFile { ..rectangle, loads })
   expect result.exit_code == 0 and result.stderr == ""
-  expect from_heading(result, "Load cases with 20 mm bars\n") == [
+  expect lines_under(result.stdout, "Load cases with 20 mm bars\n") == [
     "# Case Thrust kN Mx kNm My kNm Share Result Axis angle Depth mm",
     "1 z 556.2 -146.7 0.0 50.0% passes 180.0° 262.5",
     "2 a 3242.9 0.0 0.0 90.0% passes outside",
@@ -57,7 +52,7 @@ test "each size has its own row, and the lightest that passes is the one shown" 
   loads = `[{"thrust": -500}, {"thrust": 501.984, "my": 79.0825}]`
   result = run_on(ColumnFile { ..rectangle, sizes: "[25, 16, 41, 20]", loads })
   expect result.exit_code == 0
-  expect from_heading(result, "Load cases with 20 mm bars\n")[1..=9] == [
+  expect lines_under(result.stdout, "Load cases with 20 mm bars\n")[1..=9] == [
     "1 -500.0 0.0 0.0 79.6% passes outside",
     "2 502.0 0.0 79.1 50.0% passes -90.0° 145.8",
     "",
@@ -82,7 +77,7 @@ test "the axis's angle is counterclockwise from x, with the squeezed side on its
       """,
   }
 
-  rows = from_heading(run_on(file), "Load cases with 20 mm bars\n")[1..=8]
+  rows = lines_under(run_on(file).stdout, "Load cases with 20 mm bars\n")[1..=8]
   expect rows.map(row => row.words().list()[6])
     == ["0.0°", "45.0°", "90.0°", "135.0°", "180.0°", "-135.0°", "-90.0°", "-45.0°"]
 }
@@ -90,7 +85,7 @@ test "the axis's angle is counterclockwise from x, with the squeezed side on its
 test "if no size passes, the nearest is shown, and an overload never reads 100.0%" {
   result = run_on(ColumnFile { ..rectangle, sizes: "[20, 16]", loads: `[{"thrust": -628.33}]` })
   expect result.exit_code == 1
-  expect from_heading(result, "Load cases with 20 mm bars\n")[1]
+  expect lines_under(result.stdout, "Load cases with 20 mm bars\n")[1]
     == "1 -628.3 0.0 0.0 100.1% FAILS outside"
   expect result.stdout.ends_with(
     "\nNo size is recommended: none that fits passes every load case.\n"
@@ -101,7 +96,7 @@ test "bars that don't fit are refused by number, and nothing is rated" {
   bars = "[[50, 50], [250, 50], [250, 450], [50, 450], [150, 39], [260, 450], [400, 100]]"
   result = run_on(ColumnFile { ..rectangle, bars })
   expect result.exit_code == 1 and not result.stdout.contains("Load cases")
-  expect from_heading(result, "20 mm bars are refused:\n") == [
+  expect lines_under(result.stdout, "20 mm bars are refused:\n") == [
     "bar 3 overlaps bar 6",
     "bar 5 has less than 30 mm of cover at edge 1",
     "bar 6 overlaps bar 3",
@@ -125,23 +120,24 @@ test "the curves start at capacities that were worked out by hand" {
   loads = `[{"thrust": 1}, {"thrust": 1112.434, "mx": 100, "my": 50}]`
   result = run_on(ColumnFile { ..rectangle, loads })
   for axis in ["Mx", "My"] {
-    lines = from_heading(result, "20 mm bars: thrust N against {axis}\n")
-    expect lines[0].starts_with("N kN 3603.2 ") and lines[22].starts_with("-628.3 ")
-    expect lines[25] == "{axis} kNm N kN ".repeat(4).trim_end()
-    expect lines[26].starts_with("0.0 3603.2 ") and lines[26].contains(" 0.0 -628.3 ")
+    figure = figure_under(result.stdout, "20 mm bars: thrust N against {axis}\n")
+    expect figure.plot.size == 23
+    expect figure.plot[0].starts_with("N kN 3603.2 ") and figure.plot[22].starts_with("-628.3 ")
+    expect figure.titles == "{axis} kNm N kN ".repeat(4).trim_end()
+    expect figure.rows[0].starts_with("0.0 3603.2 ") and figure.rows[0].contains(" 0.0 -628.3 ")
   }
 
-  lines = from_heading(result, "My against Mx at 1112.4 kN, with case 2 as X\n")
-  expect lines[..23].count(line => line.has('X')) == 1
-  expect lines[23] == "-293.3 Mx kNm 293.3"
-  expect lines[26].starts_with("293.3 0.0 ") and lines[26].contains(" -293.3 0.0 ")
+  figure = figure_under(result.stdout, "My against Mx at 1112.4 kN, with case 2 as X\n")
+  expect figure.plot.size == 23 and figure.plot.count(line => line.has('X')) == 1
+  expect figure.scale == "-293.3 Mx kNm 293.3"
+  expect figure.rows[0].starts_with("293.3 0.0 ") and figure.rows[0].contains(" -293.3 0.0 ")
 }
 
 test "--thrust chooses the moment curve" {
   chosen = run_on(rectangle, "--thrust 1112.434")
-  expect from_heading(chosen, "Mx at 1112.4 kN\n")[26].starts_with("293.3 0.0 ")
+  expect figure_under(chosen.stdout, "Mx at 1112.4 kN\n").rows[0].starts_with("293.3 0.0 ")
   beyond = run_on(rectangle, "--thrust -700")
-  expect from_heading(beyond, "Mx at -700.0 kN\n")[0]
+  expect lines_under(beyond.stdout, "Mx at -700.0 kN\n")[0]
     == "There's a curve only between -628.3 and 3603.2 kN."
 }
 
@@ -149,7 +145,7 @@ test "a curve that can't be balanced isn't drawn" {
   set_time_limit(120s)
   result = run_on(sample_files.rigid_rectangle("1e-9"))
   for heading in ["N against Mx\n", "N against My\n", "My against Mx at 1000.0 kN\n"] {
-    expect from_heading(result, heading)[..2]
+    expect lines_under(result.stdout, heading)[..2]
       == ["No balance was found for a part of this curve.", ""]
   }
 }
@@ -540,24 +536,10 @@ test "the whole report for a column whose curves never fall" {
 test "concrete that falls to a fifth gets all three curves, which show its capacity" {
   file = ColumnFile { ..falling_rectangle, sizes: "[20]", loads: `[{"thrust": 3400}]` }
   result = run_on(file, "--size 20 --thrust 2500")
-  expect from_heading(result, "N against Mx\n")[26].starts_with("0.0 3477.5 ")
-  expect from_heading(result, "N against My\n")[26].starts_with("0.0 3477.5 ")
-  lines = from_heading(result, "My against Mx at 2500.0 kN\n")
-  expect lines[23] == "-121.7 Mx kNm 121.7" and lines[0].starts_with("My kNm 66.1 ")
-}
-
-// The output from the table of load cases on, or else from that of the bar sizes.
-fn tables(result: CommandResult) -> Str {
-  start = result.stdout.find_bytes("Load cases") else result.stdout.find_bytes("Bar sizes")
-  result.stdout[(start else panic("a report lists the bar sizes"))..]
-}
-
-// The row and the column of the X, in the plot under a heading.
-fn mark(result: CommandResult, heading: Str) -> (Int, Int)? {
-  (_, some(rest)) = result.stdout.cut_text(heading) else panic("the report has that heading")
-  lines = rest.lines()
-  row = try lines.find_where(line => line.has('X'))
-  (row, try lines[row].find('X'))
+  expect figure_under(result.stdout, "N against Mx\n").rows[0].starts_with("0.0 3477.5 ")
+  expect figure_under(result.stdout, "N against My\n").rows[0].starts_with("0.0 3477.5 ")
+  figure = figure_under(result.stdout, "My against Mx at 2500.0 kN\n")
+  expect figure.scale == "-121.7 Mx kNm 121.7" and figure.plot[0].starts_with("My kNm 66.1 ")
 }
 
 test "the example needs 32 mm bars as a 6 m column" {
@@ -593,8 +575,8 @@ test "the example needs 32 mm bars as a 6 m column" {
     """
   result = run_with("-", slender_example)
   expect result.exit_code == 0 and result.stderr == ""
-  expect tables(result) == expected
-  expect mark(result, "My against Mx at 2400.0 kN, with case 2 as X\n") == (9, 68)
+  expect tables(result.stdout) == expected
+  expect mark(result.stdout, "My against Mx at 2400.0 kN, with case 2 as X\n") == (9, 68)
 }
 
 test "a column with no length still has its least eccentricity" {
@@ -626,8 +608,8 @@ test "a column with no length still has its least eccentricity" {
     """
   result = run_on(file, "--size 25")
   expect result.exit_code == 1 and result.stderr == ""
-  expect tables(result) == expected
-  expect mark(result, "My against Mx at 6200.0 kN, with case 1 as X\n") == (0, 46)
+  expect tables(result.stdout) == expected
+  expect mark(result.stdout, "My against Mx at 6200.0 kN, with case 1 as X\n") == (0, 46)
 }
 
 const ell = ColumnFile {
@@ -666,8 +648,8 @@ test "an L column bows both ways, and buckles with its lightest bars" {
     """
   result = run_on(file, "--size 16")
   expect result.exit_code == 1 and result.stderr == ""
-  expect tables(result) == expected
-  expect mark(result, "My against Mx at 3000.0 kN, with case 3 as X\n") == (0, 78)
+  expect tables(result.stdout) == expected
+  expect mark(result.stdout, "My against Mx at 3000.0 kN, with case 3 as X\n") == (0, 78)
 }
 
 const uneven_bars = ColumnFile {
@@ -707,8 +689,8 @@ test "with uneven bars, the least moment counts on the weaker side" {
     """
   result = run_on(file)
   expect result.exit_code == 0 and result.stderr == ""
-  expect tables(result) == expected
-  expect mark(result, "My against Mx at 3000.0 kN, with case 1 as X\n") == (11, 18)
+  expect tables(result.stdout) == expected
+  expect mark(result.stdout, "My against Mx at 3000.0 kN, with case 1 as X\n") == (11, 18)
 }
 
 test "bowing towards the stronger side doesn't lower a share" {
@@ -741,7 +723,7 @@ test "bowing towards the stronger side doesn't lower a share" {
     """
   result = run_on(file, "--size 50")
   expect result.exit_code == 1 and result.stderr == ""
-  expect tables(result) == expected
+  expect tables(result.stdout) == expected
 }
 
 test "if every size buckles, the one that's nearest to standing is shown" {
@@ -773,8 +755,8 @@ test "if every size buckles, the one that's nearest to standing is shown" {
     """
   result = run_on(file)
   expect result.exit_code == 1 and result.stderr == ""
-  expect tables(result) == expected
-  expect mark(result, "My against Mx at 3200.0 kN\n") is none
+  expect tables(result.stdout) == expected
+  expect mark(result.stdout, "My against Mx at 3200.0 kN\n") is none
 }
 
 test "a factor without a member, or a length below 0, exits with 2" {
@@ -797,7 +779,7 @@ test "a size that passes without the least steel is too light, and is stepped up
 
   result = run_on(file)
   expect result.exit_code == 0 and result.stdout.contains("Load cases with 25 mm bars")
-  expect from_heading(result, "Bar sizes\n")[1..=5] == [
+  expect lines_under(result.stdout, "Bar sizes\n")[1..=5] == [
     "25 mm 1963 1.31% 1 30.6% passes",
     "12 mm 452 0.30% 1 132.6% FAILS",
     "41 mm 5281 3.52% refused",
@@ -855,7 +837,7 @@ test "the example gets no size if only one that's refused has 2% of steel" {
 
     """
   result = run_on(file)
-  expect result.exit_code == 1 and tables(result) == expected
+  expect result.exit_code == 1 and tables(result.stdout) == expected
 }
 
 test "if no size passes or none fits, the least steel changes nothing" {
@@ -893,7 +875,7 @@ test "a lightly loaded column steps up to 1% of steel" {
     """
   result = run_on(file)
   expect result.exit_code == 0 and result.stderr == ""
-  expect tables(result) == expected
+  expect tables(result.stdout) == expected
 }
 
 test "--size can show a size that's too light, whose cases still pass" {
@@ -915,7 +897,7 @@ test "--size can show a size that's too light, whose cases still pass" {
     """
   result = run_on(file, "--size 16")
   expect result.exit_code == 1 and result.stderr == ""
-  expect tables(result) == expected
+  expect tables(result.stdout) == expected
 }
 
 test "the example already has 1% of steel, so its report stays as it is" {
@@ -940,7 +922,7 @@ test "if no size has enough steel, the lightest that passes is shown" {
     """
   result = run_on(file)
   expect result.exit_code == 1 and result.stderr == ""
-  expect tables(result) == expected
+  expect tables(result.stdout) == expected
 }
 
 test "a member steps up too, past a size whose steel only rounds to the least" {
@@ -972,7 +954,7 @@ test "a member steps up too, past a size whose steel only rounds to the least" {
     """
   result = run_on(file)
   expect result.exit_code == 0 and result.stderr == ""
-  expect tables(result) == expected
+  expect tables(result.stdout) == expected
 }
 
 test "an L column's least steel is a part of its own area" {
@@ -1006,7 +988,7 @@ test "an L column's least steel is a part of its own area" {
     """
   result = run_on(file)
   expect result.exit_code == 0 and result.stderr == ""
-  expect tables(result) == expected
+  expect tables(result.stdout) == expected
 }
 
 test "a least steel above 100% exits with 2" {
@@ -1023,7 +1005,7 @@ test "a plain rectangle gets its moment curve at zero thrust, with its bars in e
   }
 
   result = run_on(file)
-  expect from_heading(result, "My against Mx at 0.0 kN, with case 1 as X\n").get(26)
+  expect figure_under(result.stdout, "My against Mx at 0.0 kN, with case 1 as X\n").rows[0]
     == "413.9 0.0 0.0 141.3 -413.9 0.0 0.0 -141.3"
   expect result.exit_code == 0 and result.stdout.contains("72.5%  passes        0.0°      81.2")
   reversed = "[[240, 690], [240, 60], [150, 690], [150, 60], [60, 690], [60, 60]]"
@@ -1037,7 +1019,7 @@ test "a wall, an L and a section with bars on one side get three curves that are
     (sample_files.hot_rolled_ell, "[25, 50]", 0, "25 mm 2945 0.71% 1 51.8% passes"),
   )
   result = run_on(ColumnFile { ..file, sizes })
-  expect result.exit_code == exit_code and from_heading(result, "Bar sizes\n")[1] == row
+  expect result.exit_code == exit_code and lines_under(result.stdout, "Bar sizes\n")[1] == row
   expect result.stdout.count("\nN kN ") == 2 and result.stdout.count("\nMy kNm ") == 1
   expect not result.stdout.contains("rough")
 }
@@ -1045,7 +1027,7 @@ test "a wall, an L and a section with bars on one side get three curves that are
 test "a moment curve whose share jumps is drawn, and says under its title that it's rough" {
   set_time_limit(120s)
   result = run_on(sample_files.hot_rolled_ell, "--thrust -1075")
-  lines = from_heading(result, "My against Mx at -1075.0 kN\n")
+  lines = lines_under(result.stdout, "My against Mx at -1075.0 kN\n")
   expect lines[0] == "Part of this curve is rough, so go by the shares."
   expect lines[1].starts_with("My kNm ") and result.stdout.count("rough") == 1
   expect result.exit_code == 0

@@ -1,17 +1,7 @@
 import ./capacity
 import ./column
+import ./printed { Figure, figure_under, squeezed_lines }
 import ./samples { example, finding }
-
-fn squeezed_lines(text: Str) -> List<Text> {
-  text.lines().map(line => line.words().list().join(" "))
-}
-
-// The points in the table under a heading's plot, as they're printed.
-fn printed_points(report: Str, heading: Str) -> List<(Text, Text)> {
-  (_, some(rest)) = report.cut_text(heading) else panic("the report has that heading")
-  rows = rest.lines()[26..34].map(line => line.words().list())
-  List.filled_by(32, i => (copy rows[i % 8][i / 8 * 2], copy rows[i % 8][i / 8 * 2 + 1]))
-}
 
 fn rounded(points: [Vec2<F64>]) -> List<(Text, Text)> {
   points.map(point => (fixed(point.x), fixed(point.y)))
@@ -23,11 +13,11 @@ test "each table has its own curve's points, for the size that's shown" {
   report = write(given, designed, designed.trials[3], 900.0)
   section = given.section(32)
   at_thrust = curves.moment_curve(section, 900.0) else panic("that thrust is in range")
-  expect printed_points(report, "N against Mx\n")
+  expect figure_under(report, "N against Mx\n").points()
     == rounded(curves.thrust_curve(section, :x).points)
-  expect printed_points(report, "N against My\n")
+  expect figure_under(report, "N against My\n").points()
     == rounded(curves.thrust_curve(section, :y).points)
-  expect printed_points(report, "at 900.0 kN\n") == rounded(at_thrust.points)
+  expect figure_under(report, "at 900.0 kN\n").points() == rounded(at_thrust.points)
 }
 
 test "a rough curve says so first, and a longer table still goes down its four columns" {
@@ -36,7 +26,7 @@ test "a rough curve says so first, and a longer table still goes down its four c
   expect figure("Mx kNm", "N kN", Contour { points, is_rough: true }, none)
     == "Part of this curve is rough, so go by the shares.\n" + smooth
 
-  rows = squeezed_lines(smooth)[26..]
+  rows = Figure(smooth).rows
   expect rows.size == 9 and rows[0] == "0.0 0.0 9.0 -9.0 18.0 -18.0 27.0 -27.0"
   expect rows[6].ends_with(" 33.0 -33.0") and rows[8] == "8.0 -8.0 17.0 -17.0 26.0 -26.0"
 }
@@ -44,8 +34,8 @@ test "a rough curve says so first, and a longer table still goes down its four c
 test "a load is marked with its Mx across and its My up" {
   // This load is beyond the curve both ways, so it's the plot's bottom right corner.
   load = Forces { thrust: 1000.0, mx: 900.0, my: -700.0 }
-  lines = squeezed_lines(moment_figure(samples.rectangular_section(), 1000.0, 1, load))
-  expect lines[23] == "-700.0 | X" and lines[24].ends_with(" Mx kNm 900.0")
+  drawn = figure_under(moment_figure(samples.rectangular_section(), 1000.0, 1, load), "as X\n")
+  expect drawn.plot.last() == "-700.0 | X" and drawn.scale.ends_with(" Mx kNm 900.0")
 }
 
 test "a case with no balance is printed as failing, and so is its size" {
