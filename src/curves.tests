@@ -1,5 +1,4 @@
 import ./capacity { rate }
-import ./layout { Layout }
 import ./materials { Concrete, Steel }
 import ./sample_files { ColumnFile, rigid_rectangle }
 import ./samples { Drawn, Weakening, channel_section, is_near, knots, rectangular_section }
@@ -60,11 +59,7 @@ test "a moment curve for concrete that weakens doesn't go round overloads" {
 }
 
 test "there's no moment curve at a thrust that's an overload with any moment" {
-  // Evenly squeezed, this section would carry 4,076 kN. It gives way by bending long before that.
-  bars = samples.points([(135, 135), (165, 135), (165, 165), (135, 165)])
-  layout = Layout { outline: samples.rectangle(300, 300), bars, cover: 0 }
-  concrete = Concrete(knots([(0.0, 0.0), (0.002, 30.0), (0.005, 24.0)]), 0.005)
-  section = Section(layout, 25, concrete, Steel(knots([(0.0, 0.0), (0.005, 1000.0)])))
+  section = sample_files.central_bars.section()
   expect not rate(section, Forces { thrust: 4000.0, mx: 0.0, my: 0.0 }).passes()
   expect moment_curve(section, 4000.0) fails NoBalance {}
 }

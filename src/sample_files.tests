@@ -94,6 +94,18 @@ pub const hot_rolled_ell = ColumnFile {
   loads: `[{"name": "uplift", "thrust": -350, "mx": 50}]`,
 }
 
+// Evenly squeezed, it would carry 4,076 kN. It gives way by bending long before that.
+pub const central_bars = ColumnFile {
+  outline: "[[0, 0], [300, 0], [300, 300], [0, 300]]",
+  cover: 30,
+  bars: "[[135, 135], [165, 135], [165, 165], [135, 165]]",
+  sizes: "[25]",
+  concrete: "[[0, 0], [0.002, 30], [0.005, 24]]",
+  squash_strain: 0.005,
+  steel: "[[0, 0], [0.005, 1000]]",
+  loads: `[{"name": "light", "thrust": 1500, "mx": 40}]`,
+}
+
 // Its bars yield so abruptly that a float can't place the neutral axis finely enough.
 pub fn rigid_rectangle(yield_strain: Str) -> ColumnFile {
   ColumnFile {

@@ -1,5 +1,5 @@
 // The command's three capacity curves.
-import server/scenarios
+import server/scenarios { CommandResult }
 import ../main { run_on }
 import ../printed { figure_under, lines_under }
 import ../sample_files { ColumnFile, rectangle }
@@ -89,4 +89,35 @@ test "a curve that can't be balanced isn't drawn" {
     expect lines_under(result.stdout, heading)[..2]
       == ["No balance was found for a part of this curve.", ""]
   }
+}
+
+const longer_tables: Str = embed "reports/longer_tables.txt"
+
+test "the whole report with longer tables, and a moment curve at a thrust that no case has" {
+  expect run_on(sample_files.bars_on_one_side, "--thrust -60")
+    == CommandResult { stdout: longer_tables }
+}
+
+const rough_curve: Str = embed "reports/rough_curve.txt"
+
+test "the whole report with a rough curve" {
+  set_time_limit(120s)
+  expect run_on(sample_files.hot_rolled_ell, "--thrust -750")
+    == CommandResult { stdout: rough_curve }
+}
+
+const slight_overload: Str = embed "reports/slight_overload.txt"
+
+test "the whole report with a slight overload, at a thrust that's beyond the curves' range" {
+  loads = `[{"name": "just over", "thrust": -628.4}, {"name": "just under", "thrust": -628.3}, {}]`
+  expect run_on(ColumnFile { ..rectangle, sizes: "[16, 20]", loads })
+    == CommandResult { exit_code: 1, stdout: slight_overload }
+}
+
+const curve_left_out: Str = embed "reports/curve_left_out.txt"
+
+test "the whole report with a moment curve that's left out, as no load passes at its thrust" {
+  set_time_limit(120s)
+  expect run_on(sample_files.central_bars, "--thrust 4000")
+    == CommandResult { stdout: curve_left_out }
 }

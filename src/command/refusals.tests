@@ -83,3 +83,40 @@ test "a bar may be 0.002 mm short of cover or overlap by that, and no more" {
     """
   expect run_on(file) == CommandResult { exit_code: 1, stdout }
 }
+
+test "each size has its own refusals, and edges are numbered as a clockwise outline gives them" {
+  file = ColumnFile {
+    ..rectangle,
+    outline: "[[0, 0], [0, 600], [200, 600], [200, 200], [600, 200], [600, 0], [0, 0]]",
+    cover: 40,
+    bars: "[[50, 50], [400, 400], [170, 160], [550, 45], [550, 60], [50, 550]]",
+    sizes: "[20, 22.225]",
+    loads: `[{"thrust": 500}]`,
+  }
+
+  stdout = """
+    Section of 200000 mm² with 6 bars. Moments are about its centroid, (220.0, 220.0).
+
+    Bar sizes
+         Size  Steel mm²  Steel  Worst case  Share  Result
+        20 mm       1885  0.94%                     refused
+    22.225 mm       2328  1.16%                     refused
+
+    20 mm bars are refused:
+      bar 2 is outside the section
+      bar 4 has less than 40 mm of cover at edge 6
+      bar 5 overlaps bar 4
+
+    22.225 mm bars are refused:
+      bar 1 has less than 40 mm of cover at edge 1
+      bar 2 is outside the section
+      bar 3 has less than 40 mm of cover at edge 3
+      bar 4 has less than 40 mm of cover at edge 5
+      bar 5 has less than 40 mm of cover at edge 5
+      bar 6 has less than 40 mm of cover at edge 1
+
+    No size is recommended: none of them fits.
+
+    """
+  expect run_on(file) == CommandResult { exit_code: 1, stdout }
+}
