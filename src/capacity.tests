@@ -4,7 +4,7 @@ import ./geometry { Outline, Point }
 import ./layout { Layout }
 import ./materials { Concrete }
 import ./samples {
-  Weakening, bilinear_concrete, channel_section, is_near, knots, plastic_steel, points,
+  Step, Weakening, bilinear_concrete, channel_section, is_near, knots, plastic_steel, points,
   rectangular_section,
 }
 
@@ -79,8 +79,6 @@ test "a strain that's a millionth off its limit isn't at it, and one that's past
   expect is_limit(section, forces, Limit { plane, forces, share: 1.0 }) == (factor == 1.0)
   expect carries(section, forces, plane, forces) == (factor <= 1.0)
 }
-
-type Step = Int where -100 <= it <= 100
 
 test "the fiber model carries each load at its limit" (
   thrust: Step,

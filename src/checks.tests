@@ -4,7 +4,7 @@ import ./fiber_model
 import ./geometry { Outline }
 import ./layout { Layout }
 import ./member { Member }
-import ./samples { channel_section, is_near, plastic_steel, points, rectangular_section }
+import ./samples { Step, channel_section, is_near, plastic_steel, points, rectangular_section }
 import ./section { Plane }
 
 fn case_of(thrust: F64, mx: F64, my: F64) -> LoadCase {
@@ -72,11 +72,10 @@ test "a later check takes over if it's higher by over one part in 100,000, or is
   expect not takes_over(:unbalanced, :unbalanced) and not takes_over(:unloaded, :unloaded)
 }
 
-type Step = Int where -100 <= it <= 100
 type Part = Int where 0 <= it <= 10
 
 // A case and a member for the channel, from stocky ones to those that buckle.
-data Drawn {
+data MemberCase {
   thrust: Step,
   moments: (Step, Step),
   factors: (Part, Part),
@@ -84,7 +83,7 @@ data Drawn {
   eccentricities: (Part, Part),
 }
 
-fn Drawn.case(self) -> LoadCase {
+fn MemberCase.case(self) -> LoadCase {
   LoadCase {
     ..case_of(F64(@thrust) * 25.0 + 1500.0, F64(@moments.0), F64(@moments.1)),
     cmx: F64(@factors.0) / 10.0,
@@ -92,43 +91,43 @@ fn Drawn.case(self) -> LoadCase {
   }
 }
 
-fn Drawn.member(self) -> Member {
+fn MemberCase.member(self) -> Member {
   Member {
     ..samples.member(F64(@lengths.0) * 1000.0, F64(@lengths.1) * 1000.0),
     eccentricities: (F64(@eccentricities.0) * 7.0, F64(@eccentricities.1) * 7.0),
   }
 }
 
-test "adding a member never lowers a share, or makes a failing case pass" (drawn: Drawn) {
+test "adding a member never lowers a share, or makes a failing case pass" (given: MemberCase) {
   section = channel_section()
-  alone = assess(section, none, drawn.case())
-  whole = assess(section, Strut(drawn.member(), section), drawn.case())
+  alone = assess(section, none, given.case())
+  whole = assess(section, Strut(given.member(), section), given.case())
   expect whole.severity() >= alone.severity() and (alone.passes() or not whole.passes())
 }
 
 // The finding for the channel, once `place` has redrawn it.
-fn redrawn(drawn: Drawn, place: fn(Int, Int) -> (Int, Int)) -> (Bool, F64) {
+fn redrawn(given: MemberCase, place: fn(Int, Int) -> (Int, Int)) -> (Bool, F64) {
   outline = Outline(points(fiber_model.channel_corners.map(((x, y)) => place(x, y))))
   bars = points(fiber_model.channel().bars.map(((x, y)) => place(x, y)))
   layout = Layout { outline, bars, cover: 0 }
   section = Section(layout, 25, samples.bilinear_concrete(), plastic_steel())
-  assess(section, Strut(drawn.member(), section), drawn.case()).severity()
+  assess(section, Strut(given.member(), section), given.case()).severity()
 }
 
 fn swapped(pair: (Part, Part)) -> (Part, Part) { (pair.1, pair.0) }
 
-test "moving, mirroring or quarter-turning a member changes no share" (drawn: Drawn) {
-  expected = redrawn(drawn, (x, y) => (x, y))
-  expect redrawn(drawn, (x, y) => (x + 99_000, y - 70_000)) == expected
+test "moving, mirroring or quarter-turning a member changes no share" (given: MemberCase) {
+  expected = redrawn(given, (x, y) => (x, y))
+  expect redrawn(given, (x, y) => (x + 99_000, y - 70_000)) == expected
 
-  (mx, my) = drawn.moments
-  mirrored = Drawn { ..drawn, moments: (mx, -my) }
-  turned = Drawn {
-    thrust: drawn.thrust,
+  (mx, my) = given.moments
+  mirrored = MemberCase { ..given, moments: (mx, -my) }
+  turned = MemberCase {
+    thrust: given.thrust,
     moments: (my, -mx),
-    factors: swapped(drawn.factors),
-    lengths: swapped(drawn.lengths),
-    eccentricities: swapped(drawn.eccentricities),
+    factors: swapped(given.factors),
+    lengths: swapped(given.lengths),
+    eccentricities: swapped(given.eccentricities),
   }
 
   for found in [redrawn(mirrored, (x, y) => (-x, y)), redrawn(turned, (x, y) => (-y, x))] {

@@ -1,4 +1,4 @@
-import ./samples { Drawn, rectangular_section }
+import ./samples { Specimen, rectangular_section }
 
 // The capacities in pure compression, bending one way, tension and bending the other way.
 fn diamond(section: Section) -> List<Vec2<F64>> {
@@ -32,7 +32,7 @@ test "a curve that needs more than 200 points gets 200, and is rough" {
 
 test "a line across a jump in the share is given up, and takes no points" {
   // Here the share jumps past 100% as both moments grow together.
-  section = Drawn { shape: :rectangle, mix: :straight, bars: :plateau }.section()
+  section = Specimen { shape: :rectangle, mix: :straight, bars: :plateau }.section()
   slice = Slice.moments_at(-620.0)
   center = vec2(0.0, 0.0)
   first = [vec2(1.0, 0.0), vec2(0.0, 1.0), vec2(-1.0, 0.0), vec2(0.0, -1.0)].map(way => {

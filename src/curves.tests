@@ -1,7 +1,7 @@
 import ./capacity { rate }
 import ./materials { Concrete, Steel }
 import ./sample_files { ColumnFile, rigid_rectangle }
-import ./samples { Drawn, Weakening, channel_section, is_near, knots, rectangular_section }
+import ./samples { Specimen, Weakening, channel_section, is_near, knots, rectangular_section }
 
 fn is_at_capacity(section: Section, thrust: F64, mx: F64, my: F64) -> Bool {
   rate(section, Forces { thrust, mx, my }).share() is some(share) and is_near(share, 1.0, 1e-5)
@@ -167,11 +167,11 @@ test "with bars on one side, the curve reaches out towards their full pull" {
 }
 
 test "load cases along a thrust curve use from 85% to 101% of the capacity" (
-  drawn: Drawn,
+  specimen: Specimen,
   axis: Axis,
 ) {
   set_time_limit(120s)
-  section = drawn.section()
+  section = specimen.section()
   curve = thrust_curve(section, axis)
   expect not curve.is_rough
   expect stray_shares(section, curve.points, point => {
@@ -192,11 +192,11 @@ fn thrust_at(section: Section, percent: Percent) -> F64 {
 }
 
 test "load cases along a moment curve use from 85% to 101% of the capacity" (
-  drawn: Drawn,
+  specimen: Specimen,
   percent: Percent,
 ) {
   set_time_limit(120s)
-  section = drawn.section()
+  section = specimen.section()
   thrust = thrust_at(section, percent)
 
   // Next to the greatest thrust, it may be that no load passes.
@@ -223,21 +223,21 @@ test "an L with hot-rolled steel has a moment curve under uplift" {
 
 // Any strain within the limits gives a load that may pass. If it does, it needs a curve round it.
 test "there's a moment curve at the thrust of any load that passes" (
-  drawn: Drawn,
+  specimen: Specimen,
   a: Percent,
   b: Percent,
   c: Percent,
 ) {
   set_time_limit(120s)
   if (a, b, c) == (0, 0, 0) { return }
-  section = drawn.section()
+  section = specimen.section()
   load = section.forces(section.limit_plane(vec3(F64(a), F64(b), F64(c)))).divided_by(1.005)
   if rate(section, load).passes() { expect moment_curve(section, load.thrust) succeeds }
 }
 
 test "each shape has a moment curve under uplift, with steel that has a yield plateau" {
   set_time_limit(480s)
-  section = Drawn { shape: each(samples.Shape.all), mix: :straight, bars: :plateau }.section()
+  section = Specimen { shape: each(samples.Shape.all), mix: :straight, bars: :plateau }.section()
   expect moment_curve(section, thrust_at(section, each(-15, -85))) is some(curve)
     and curve.points.size >= 32
 }
@@ -245,7 +245,7 @@ test "each shape has a moment curve under uplift, with steel that has a yield pl
 test "there's a moment curve where only loads that bend the section pass" {
   // Here the moments that go with an even squeeze are an overload, at 100.8%.
   set_time_limit(120s)
-  section = Drawn { shape: :triangle, mix: :block, bars: :strand }.section()
+  section = Specimen { shape: :triangle, mix: :block, bars: :strand }.section()
   curve = moment_curve(section, 6904.0) else panic("that thrust is in range")
   expect not curve.is_rough
   expect stray_shares(section, curve.points, point => Slice.moments_at(6904.0).load(point)) == []

@@ -1,14 +1,9 @@
 import ./fiber_model
 import ./geometry { Outline, Point }
-import ./layout { Layout }
-import ./samples { bilinear_concrete, channel_section, is_near, plastic_steel, rectangular_section }
+import ./samples { channel_section, is_near, rectangular_section, without_bars }
 
 fn strut(section: Section, length_x: Length, length_y: Length) -> Strut {
   Strut(samples.member(length_x, length_y), section)
-}
-
-fn without_bars(outline: Outline) -> Section {
-  Section(Layout { outline, bars: [], cover: 0 }, 20, bilinear_concrete(), plastic_steel())
 }
 
 fn Strut.limit(self) -> F64 { @buckling_thrust else panic("it has a length") }

@@ -1,7 +1,5 @@
 import vectors { vec3 }
-import ./samples { is_near, measured_concrete }
-
-type Step = Int where -100 <= it <= 100
+import ./samples { Step, is_near, measured_concrete }
 
 fn measured_section(seed: u8) -> Section {
   Section(samples.rectangular_layout(), 20, measured_concrete(seed), samples.plastic_steel())

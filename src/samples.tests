@@ -12,6 +12,9 @@ import ./section { Forces, Section }
 pub const example: Str = embed "../examples/column.json"
 pub const slender_example: Str = embed "../examples/slender.json"
 
+// A generated figure, which a test scales to a load or a strain.
+pub type Step = Int where -100 <= it <= 100
+
 pub fn is_near(actual: F64, expected: F64, tolerance: F64 = 1e-6) -> Bool {
   (actual - expected).abs() <= tolerance
 }
@@ -50,6 +53,10 @@ pub fn rectangular_layout() -> Layout {
 
 pub fn rectangular_section() -> Section {
   Section(rectangular_layout(), 20, bilinear_concrete(), plastic_steel())
+}
+
+pub fn without_bars(outline: Outline) -> Section {
+  Section(Layout { outline, bars: [], cover: 0 }, 20, bilinear_concrete(), plastic_steel())
 }
 
 // Its least eccentricity is 20 mm each way.
@@ -136,9 +143,9 @@ pub fn Bars.steel(self) -> Steel {
   }))
 }
 
-pub data Drawn { shape: Shape, mix: Mix, bars: Bars }
+pub data Specimen { shape: Shape, mix: Mix, bars: Bars }
 
-pub fn Drawn.section(self) -> Section {
+pub fn Specimen.section(self) -> Section {
   Section(@shape.layout(), 20, @mix.concrete(), @bars.steel())
 }
 

@@ -1,14 +1,11 @@
 import ./fiber_model
 import ./geometry { Outline, Point }
 import ./samples {
-  bilinear_concrete, channel_section, ell, is_near, plastic_steel, points, rectangular_section,
+  Step, bilinear_concrete, channel_section, ell, is_near, plastic_steel, points,
+  rectangular_section, without_bars,
 }
 
 fn plane(at_centroid: F64, x: F64, y: F64) -> Plane { Plane { at_centroid, slope: vec2(x, y) } }
-
-fn without_bars(outline: Outline) -> Section {
-  Section(Layout { outline, bars: [], cover: 0 }, 20, bilinear_concrete(), plastic_steel())
-}
 
 test "an L's area and centroid" {
   section = without_bars(ell())
@@ -79,8 +76,6 @@ test "a triangle of stress on one corner is a pyramid" {
   expect is_near(forces.thrust, thrust)
   expect is_near(forces.mx, thrust * 0.225) and is_near(forces.my, thrust * 0.125)
 }
-
-type Step = Int where -100 <= it <= 100
 
 test "concrete never pulls, and carries nothing once it's all stretched" (
   a: Step,
