@@ -81,9 +81,10 @@ test "there's no moment curve at a thrust that the section can't carry" {
   expect moment_curve(rectangular_section(), each(-628.4, 3603.2)) is none
 }
 
-test "a moment curve is given up if a point doesn't balance its thrust" {
+test "a moment curve is left out if a quarter of the loads round its center have no balance" {
   set_time_limit(120s)
   section = rigid_rectangle("1e-9").section()
+  expect carried_moments(section.with_sorted_bars(), 1000.0) is not none
   expect moment_curve(section, 1000.0) fails NoBalance {}
 }
 
@@ -191,6 +192,12 @@ fn thrust_at(section: Section, percent: Percent) -> F64 {
   F64(percent) / 100.0 * if percent < 0 { -least } else { greatest }
 }
 
+// The moment curve at a thrust that's in range, or none if it's left out.
+fn drawn_moments(section: Section, thrust: F64) -> Contour? {
+  found = moment_curve(section, thrust) catch NoBalance {} { return none }
+  some(found else panic("that thrust is in range"))
+}
+
 test "load cases along a moment curve use from 85% to 101% of the capacity" (
   specimen: Specimen,
   percent: Percent,
@@ -200,15 +207,20 @@ test "load cases along a moment curve use from 85% to 101% of the capacity" (
   thrust = thrust_at(section, percent)
 
   // Next to the greatest thrust, it may be that no load passes.
-  found = moment_curve(section, thrust) catch NoBalance {} {
-    expect percent > 90
-    return
-  }
-
-  curve = found else panic("that thrust is in range")
+  found = drawn_moments(section, thrust)
+  expect found is not none or percent > 90
+  curve = found else return
   if curve.is_rough { return }
   expect stray_shares(section, curve.points, point => Forces { thrust, mx: point.x, my: point.y })
     == []
+}
+
+test "next to the greatest thrust, a moment curve is left out if no load is found to pass" {
+  set_time_limit(120s)
+  section = Specimen { shape: each(:one_bar, :triangle), mix: :block, bars: :strand }.section()
+  expect carried_moments(section, thrust_at(section, 99)) is none
+  expect drawn_moments(section, thrust_at(section, 99)) is none
+  expect drawn_moments(section, thrust_at(section, 90)) is not none
 }
 
 test "an L with hot-rolled steel has a moment curve under uplift" {
