@@ -2,7 +2,9 @@
 import parallel
 import vectors { Vec2, vec2 }
 import ./section { Section }
-import ./slice { Slice, carries, has_full_share, has_near_share, is_full, is_near_capacity }
+import ./slice {
+  Slice, has_full_share, has_near_share, has_passing_share, is_full, is_near_capacity,
+}
 
 const max_point_count = 200
 
@@ -96,11 +98,11 @@ fn point_between(
   // A moment curve can hook round, so that a line points at the center. So look across the line.
   arms = vec2(section.size.y, section.size.x)
   inward = (to - from).over(arms).perpendicular().times(arms)
-  if carries(section, slice.load(middle)) {
+  if has_passing_share(section, slice.load(middle)) {
     return slice.towards(section, middle, inward.scale(-0.25))
   }
 
   starts = [0.0625, 0.25, 1.0].map(part => middle + inward.scale(part))
-  start = starts.first_where(point => carries(section, slice.load(point))) else center
+  start = starts.first_where(point => has_passing_share(section, slice.load(point))) else center
   slice.towards(section, start, (middle - start).scale(0.5))
 }

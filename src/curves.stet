@@ -7,8 +7,8 @@ import ./contour { Contour, is_line_near, refined }
 import ./roots { find_root }
 import ./section { Forces, Plane, Section }
 import ./slice {
-  Axis, Slice, carries, has_full_share, has_near_share, is_full, is_near_capacity,
-  is_within_capacity, share_of,
+  Axis, Slice, has_full_share, has_near_passing_share, has_near_share, has_passing_share, is_full,
+  is_near_capacity, is_within_capacity, share_of,
 }
 
 // A curve starts with this many points, and gets more only where its lines need them.
@@ -161,7 +161,7 @@ fn carried_moments(section: Section, thrust: F64) -> Vec2<F64>? {
   slice = Slice.moments_at(thrust)
   even = section.strongest_even(if thrust < 0.0 { -1.0 } else { 1.0 })
   var best = vec2(even.mx, even.my).scale(thrust / even.thrust)
-  if carries(section, slice.load(best)) { return best }
+  if has_passing_share(section, slice.load(best)) { return best }
 
   var least = share_of(section, slice.load(best)) else F64.infinity(), step = 1.0 / 16.0
   while step > 1e-4 {
@@ -173,7 +173,7 @@ fn carried_moments(section: Section, thrust: F64) -> Vec2<F64>? {
     if not (least < (1.0 - 1e-5) * had) { step /= 2.0 }
   }
 
-  if carries(section, slice.load(best)) { best } else { none }
+  if has_passing_share(section, slice.load(best)) { best } else { none }
 }
 
 // Finds each point by rating loads, going out from `center`.
@@ -196,8 +196,10 @@ fn rated_curve(section: Section, slice: Slice, center: Vec2<F64>) -> Contour {
   if points.size == proposed.size { return refined(section, slice, center, points) }
 
   // Where the share jumps past 100%, the last load that passes still shows the curve's shape.
-  passing =
-    parallel.filter(proposed, point => point != center and carries(section, slice.load(point)))
+  passing = parallel.filter(
+    proposed,
+    point => point != center and has_passing_share(section, slice.load(point)),
+  )
   Contour { ..refined(section, slice, center, passing), is_rough: true }
 }
 
@@ -258,7 +260,7 @@ fn turned_curve(section: Section, thrust: F64) -> Contour? {
   }
 
   slice = Slice.moments_at(thrust)
-  if not carries(section, slice.load(middle)) { return none }
+  if not has_passing_share(section, slice.load(middle)) { return none }
   points = parallel.map(planes, traced => {
     checked_point(section, thrust, drawn_in(section, thrust, traced, middle))
   }) catch NoBalance {} {
@@ -281,15 +283,14 @@ fn checked_point(section: Section, thrust: F64, plane: Plane) -> Vec2<F64> {
   is_balanced = (section.forces(plane).thrust - thrust).abs() <= tolerance * (greatest - least)
   if not (is_at_limit and is_balanced) { fail NoBalance {} }
   point = moments(section, plane)
-  limit = find_limit(section, Slice.moments_at(thrust).load(point)) else fail NoBalance {}
-  if not (0.85 <= limit.share <= 1.000001) { fail NoBalance {} }
+  if not has_near_passing_share(section, Slice.moments_at(thrust).load(point)) { fail NoBalance {} }
   point
 }
 
 // If the plane's moments would be an overload, finds the limit between them and `middle`.
 fn drawn_in(section: Section, thrust: F64, plane: Plane, middle: Vec2<F64>) -> Plane {
   outer = moments(section, plane)
-  if carries(section, Slice.moments_at(thrust).load(outer)) { return plane }
+  if has_passing_share(section, Slice.moments_at(thrust).load(outer)) { return plane }
   var nearest = plane
   _ = find_root(0.0, 1.0, 0.9, tolerance / 10.0, part => {
     limit =

@@ -33,6 +33,12 @@ pub spec fn is_within_capacity(section: Section, load: Forces) -> Bool {
   load.is_zero() or (find_limit(section, load) is some(limit) and limit.share <= 1.000001)
 }
 
+// The shares that a curve is held to. A point's share is 1 only to within the searches' tolerances.
+const least_near = 0.85
+const least_full = 0.9999
+const most_passing = 1.000001
+const most_near = 1.01
+
 // Returns none if no balance is found.
 pub fn share_of(section: Section, load: Forces) -> F64? {
   // A load of nothing needs no balance, so it never costs a curve.
@@ -41,24 +47,31 @@ pub fn share_of(section: Section, load: Forces) -> F64? {
   if load.is_zero() { 0.0 } else { find_limit(section, load)?.share }
 }
 
-// A point's share is 1 only to within the searches' tolerances.
-pub fn carries(section: Section, load: Forces) -> Bool {
+pub fn has_passing_share(section: Section, load: Forces) -> Bool {
   claim if result { is_within_capacity(section, load) }
 
-  share_of(section, load) is some(share) and share <= 1.000001
+  share_of(section, load) is some(share) and share <= most_passing
 }
 
 // The searches only propose, as they also end where the share jumps past 100%.
 pub fn has_full_share(section: Section, load: Forces) -> Bool {
   claim if result { is_full(section, load) }
 
-  share_of(section, load) is some(share) and 0.9999 <= share <= 1.000001
+  share_of(section, load) is some(share) and least_full <= share <= most_passing
 }
 
 pub fn has_near_share(section: Section, load: Forces) -> Bool {
   claim if result { is_near_capacity(section, load) }
 
-  share_of(section, load) is some(share) and 0.85 <= share <= 1.01
+  share_of(section, load) is some(share) and least_near <= share <= most_near
+}
+
+pub fn has_near_passing_share(section: Section, load: Forces) -> Bool {
+  claim if result {
+    is_near_capacity(section, load) and is_within_capacity(section, load)
+  }
+
+  find_limit(section, load) is some(limit) and least_near <= limit.share <= most_passing
 }
 
 // A share that's over 1 by mere rounding would read 100.1%, so points are put just inside.
