@@ -17,6 +17,13 @@ pub spec fn is_line_near(section: Section, slice: Slice, points: [Vec2<F64>], i:
   is_near_capacity(section, slice.load(points[i].mix(next, 0.5)))
 }
 
+// Whether a load case at each point, and at the middle of each line, would use from 85% to 101% of
+// the capacity.
+pub spec fn stays_near(section: Section, slice: Slice, points: [Vec2<F64>]) -> Bool {
+  (every point in points { is_near_capacity(section, slice.load(point)) })
+    and every i in 0..points.size { is_line_near(section, slice, points, i) }
+}
+
 type Line =
   | near
   // its middle is too far from the capacity, and it's come from that many splits

@@ -1,27 +1,18 @@
 // Capacity curves, which are closed slices through the loads that a section can carry.
-import math { pi, tau }
+import math { tau }
 import parallel
-import vectors { Vec2, vec2, vec3 }
-import ./capacity { find_limit, tolerance }
-import ./contour { Contour, is_line_near, refined }
-import ./roots { find_root }
+import vectors { Vec2, vec2 }
+import ./contour { Contour, refined, stays_near }
 import ./section { Forces, Plane, Section }
 import ./slice {
-  Axis, Slice, has_full_share, has_near_passing_share, has_near_share, has_passing_share, is_full,
-  is_near_capacity, is_within_capacity, share_of,
+  Axis, Slice, has_full_share, has_near_share, has_passing_share, is_full, is_within_capacity,
+  share_of,
 }
+import ./spacing { trace_loop }
+import ./turning { gives_point, turned_curve }
 
-// A curve starts with this many points, and gets more only where its lines need them.
-const point_count = 32
-
-pub data NoBalance {}
-
-// Whether a load case at each point, and at the middle of each line, would use from 85% to 101% of
-// the capacity.
-pub spec fn stays_near(section: Section, slice: Slice, points: [Vec2<F64>]) -> Bool {
-  (every point in points { is_near_capacity(section, slice.load(point)) })
-    and every i in 0..points.size { is_line_near(section, slice, points, i) }
-}
+// The curve has no center that it could be drawn round.
+pub data LeftOut {}
 
 // Returns (moment, thrust) points with no moment about the other axis. They start at pure
 // compression, and include pure tension and pure bending each way.
@@ -38,27 +29,11 @@ pub fn thrust_curve(section: Section, axis: Axis) -> Contour {
   }
 
   slice = Slice.thrust_against(axis)
-  center = center_to_draw_round(section.with_sorted_bars(), slice) else fail NoBalance {}
+  center = center_to_draw_round(section.with_sorted_bars(), slice) else fail LeftOut {}
   rated_curve(section, slice, center)
 }
 
-// The most that the section carries when it's evenly stretched, and evenly squeezed.
-pub fn thrust_range(section: Section) -> (F64, F64) {
-  (section.strongest_even(-1.0).thrust, section.strongest_even(1.0).thrust)
-}
-
-// Whether the plane is at the section's limit, with the point's moments and that thrust. The thrust
-// may be off by one part in ten million of the range of thrusts.
-pub spec fn gives_point(section: Section, plane: Plane, thrust: F64, point: Vec2<F64>) -> Bool {
-  (least, greatest) = thrust_range(section)
-  forces = section.forces(plane)
-  (section.limit_ratio(plane) - 1.0).abs() <= 1e-7
-    and section.is_within_curves(plane)
-    and (forces.thrust - thrust).abs() <= 1e-7 * (greatest - least)
-    and identical(point, vec2(forces.mx, forces.my))
-}
-
-// Returns (mx, my) points at one thrust, or none if that isn't inside `thrust_range`.
+// Returns (mx, my) points at one thrust, or none if that isn't inside the section's `thrust_range`.
 pub fn moment_curve(section: Section, thrust: F64) -> Contour? {
   // Each point is on the capacity, as a load case finds it or as a turning neutral axis does.
   claim if succeeds and result is some(curve) and not curve.is_rough {
@@ -81,10 +56,10 @@ pub fn moment_curve(section: Section, thrust: F64) -> Contour? {
   }
 
   sorted = section.with_sorted_bars()
-  (least, greatest) = thrust_range(sorted)
+  (least, greatest) = sorted.thrust_range()
   if not (least < thrust < greatest) { return none }
   slice = Slice.moments_at(thrust)
-  center = center_to_draw_round(sorted, slice) else fail NoBalance {}
+  center = center_to_draw_round(sorted, slice) else fail LeftOut {}
 
   // Where a curve falls, the strain limits may lie beyond the peaks.
   if not section.weakens() and turned_curve(section, thrust) is some(curve) { return curve }
@@ -97,8 +72,8 @@ pub fn moment_curve(section: Section, thrust: F64) -> Contour? {
 pub proof fn order_of_bars_loses_no_curve(a: Section, b: Section, axis: Axis, thrust: F64) {
   require identical(a.with_sorted_bars(), b.with_sorted_bars())
 
-  claim if thrust_curve(a, axis) returns _ { not (thrust_curve(b, axis) fails NoBalance {}) }
-  claim if moment_curve(a, thrust) returns _ { not (moment_curve(b, thrust) fails NoBalance {}) }
+  claim if thrust_curve(a, axis) returns _ { not (thrust_curve(b, axis) fails LeftOut {}) }
+  claim if moment_curve(a, thrust) returns _ { not (moment_curve(b, thrust) fails LeftOut {}) }
   claim if moment_curve(a, thrust) returns first and moment_curve(b, thrust) returns second {
     (first is none) == (second is none)
   }
@@ -132,7 +107,7 @@ fn typical_way(section: Section, slice: Slice, angle: F64) -> Vec2<F64> {
       vec2(arm * angle.sin(), angle.cos())
     }
     :moments_at(_) => {
-      (least, greatest) = thrust_range(section)
+      (least, greatest) = section.thrust_range()
       typical = vec2(section.size.y, section.size.x).scale((greatest - least) / 8000.0)
       vec2(angle.cos(), angle.sin()).times(typical)
     }
@@ -230,128 +205,4 @@ fn is_placed(section: Section, slice: Slice, point: Vec2<F64>) -> Bool {
   is_a_limit = slice is :thrust_against(_) and not section.weakens()
   load = slice.load(point)
   if is_a_limit { has_near_share(section, load) } else { has_full_share(section, load) }
-}
-
-// Turns the neutral axis through a full circle, which is quicker than rating loads. Returns none if
-// some point can't be put on the capacity that way.
-fn turned_curve(section: Section, thrust: F64) -> Contour? {
-  claim if result is some(curve) {
-    every point in curve.points {
-      load = Slice.moments_at(thrust).load(point)
-      is_within_capacity(section, load)
-        and is_near_capacity(section, load)
-        and (is_full(section, load)
-          or any plane: Plane { gives_point(section, plane, thrust, point) })
-    }
-  }
-
-  claim if result is some(curve) and not curve.is_rough {
-    stays_near(section, :moments_at(thrust), curve.points)
-  }
-
-  planes =
-    trace_loop(tilt => plane_at_thrust(section, thrust, tilt), plane => moments(section, plane))
-
-  // Where the limit surface folds, these planes may be on an outer layer of it. They're drawn in
-  // towards their middle, so that has to be within the capacity.
-  var middle = vec2(0.0, 0.0)
-  for plane in planes {
-    middle += moments(section, plane).scale(1.0 / F64(point_count))
-  }
-
-  slice = Slice.moments_at(thrust)
-  if not has_passing_share(section, slice.load(middle)) { return none }
-  points = parallel.map(planes, traced => {
-    checked_point(section, thrust, drawn_in(section, thrust, traced, middle))
-  }) catch NoBalance {} {
-    return none
-  }
-
-  refined(section, slice, middle, points)
-}
-
-// The searches only propose, as they also end at a jump past what's wanted.
-fn checked_point(section: Section, thrust: F64, plane: Plane) -> Vec2<F64> {
-  claim if succeeds { gives_point(section, plane, thrust, result) }
-  claim if succeeds {
-    load = Slice.moments_at(thrust).load(result)
-    is_within_capacity(section, load) and is_near_capacity(section, load)
-  }
-
-  (least, greatest) = thrust_range(section)
-  is_at_limit = (section.limit_ratio(plane) - 1.0).abs() <= tolerance
-  is_balanced = (section.forces(plane).thrust - thrust).abs() <= tolerance * (greatest - least)
-  if not (is_at_limit and is_balanced) { fail NoBalance {} }
-  point = moments(section, plane)
-  if not has_near_passing_share(section, Slice.moments_at(thrust).load(point)) { fail NoBalance {} }
-  point
-}
-
-// If the plane's moments would be an overload, finds the limit between them and `middle`.
-fn drawn_in(section: Section, thrust: F64, plane: Plane, middle: Vec2<F64>) -> Plane {
-  outer = moments(section, plane)
-  if has_passing_share(section, Slice.moments_at(thrust).load(outer)) { return plane }
-  var nearest = plane
-  _ = find_root(0.0, 1.0, 0.9, tolerance / 10.0, part => {
-    limit =
-      find_limit(section, Slice.moments_at(thrust).load(middle.mix(outer, part))) else return 1.0
-    nearest = limit.plane
-    limit.share - 1.0
-  })
-
-  nearest
-}
-
-fn moments(section: Section, plane: Plane) -> Vec2<F64> {
-  forces = section.forces(plane)
-  vec2(forces.mx, forces.my)
-}
-
-// Moves a neutral axis that has that tilt until the thrust balances.
-fn plane_at_thrust(section: Section, thrust: F64, tilt: F64) -> Plane {
-  (least, greatest) = thrust_range(section)
-  var plane = Plane { at_centroid: 0.0, slope: vec2(0.0, 0.0) }
-  _ = find_root(-pi / 2.0, pi / 2.0, 0.0, 1e-10, pitch => {
-    strain = vec3(tilt.sin() * pitch.cos(), tilt.cos() * pitch.cos(), pitch.sin())
-    plane = section.limit_plane(strain)
-    (section.forces(plane).thrust - thrust) / (greatest - least)
-  })
-
-  plane
-}
-
-data Stop<T> { angle: F64, state: T }
-
-// Samples a closed curve at each quarter turn, and then splits its longest gap until there are
-// enough points. Even steps of the angle would crowd them at the curve's corners.
-fn trace_loop<T: Copy>(state_at: fn(F64) -> T, point_of: fn(T) -> Vec2<F64>) -> List<T> {
-  var stops = List<Stop<T>>()
-  for quarter in 0..4 {
-    angle = tau * F64(quarter) / 4.0
-    stops.push(Stop { angle, state: state_at(angle) })
-  }
-
-  stops.push(Stop { angle: tau, state: stops[0].state })
-  while stops.size <= point_count {
-    points = stops.map(stop => point_of(stop.state))
-    (low, high) = bounds(points)
-    gaps = List.filled_by(stops.size - 1, i => {
-      // The angle counts too, or a jump where the surface folds would take all of the points.
-      step = (points[i + 1] - points[i]).over(high - low).length_squared()
-      step * (stops[i + 1].angle - stops[i].angle).sqrt()
-    })
-
-    longest = gaps.find_max_by(gap => gap) else panic("there are at least four gaps")
-    angle = (stops[longest].angle + stops[longest + 1].angle) / 2.0
-    stops.insert(longest + 1, Stop { angle, state: state_at(angle) })
-  }
-
-  stops[..point_count].map(stop => stop.state)
-}
-
-// The corners of the smallest box that holds the points and the origin.
-pub fn bounds(points: [Vec2<F64>]) -> (Vec2<F64>, Vec2<F64>) {
-  var low = vec2(0.0, 0.0), high = vec2(0.0, 0.0)
-  for point in points { (low, high) = (low.min(point), high.max(point)) }
-  (low, high)
 }

@@ -1,3 +1,5 @@
+import vectors { vec3 }
+import ./bounds { bounds }
 import ./capacity { rate }
 import ./materials { Concrete, Steel }
 import ./sample_files { ColumnFile, rigid_rectangle }
@@ -61,13 +63,13 @@ test "a moment curve for concrete that weakens doesn't go round overloads" {
 test "there's no moment curve at a thrust that's an overload with any moment" {
   section = sample_files.central_bars.section()
   expect not rate(section, Forces { thrust: 4000.0, mx: 0.0, my: 0.0 }).passes()
-  expect moment_curve(section, 4000.0) fails NoBalance {}
+  expect moment_curve(section, 4000.0) fails LeftOut {}
 }
 
 test "the range of thrusts ends at the peaks, and not at weaker states after them, by hand" {
   concrete = Concrete(weakening_concrete(4.0).curve.knots, 0.006)
   steel = Steel(knots([(0.0, 0.0), (0.002, 400.0), (0.02, 600.0), (0.05, 450.0)]))
-  (least, greatest) = thrust_range(Section(samples.rectangular_layout(), 20, concrete, steel))
+  (least, greatest) = Section(samples.rectangular_layout(), 20, concrete, steel).thrust_range()
   expect is_near(least, -753.982, 1e-3) and is_near(greatest, 3477.522, 1e-3)
 }
 
@@ -85,13 +87,13 @@ test "a moment curve is left out if a quarter of the loads round its center have
   set_time_limit(120s)
   section = rigid_rectangle("1e-9").section()
   expect carried_moments(section.with_sorted_bars(), 1000.0) is not none
-  expect moment_curve(section, 1000.0) fails NoBalance {}
+  expect moment_curve(section, 1000.0) fails LeftOut {}
 }
 
 test "a moment curve is found at any thrust within the range, even next to its ends" {
   set_time_limit(120s)
   section = if each(true, false) { channel_section() } else { rectangular_section() }
-  (least, greatest) = thrust_range(section)
+  (least, greatest) = section.thrust_range()
   part = each(1e-12, 1e-4, 0.1, 0.5, 0.9, 1.0 - 1e-4, 1.0 - 1e-12)
   expect moment_curve(section, least + part * (greatest - least)) is some(curve)
     and curve.points.size == 32
@@ -188,13 +190,13 @@ type Percent = Int where -99 <= it <= 99
 
 // That percentage of the most that the section carries when it's evenly stretched or squeezed.
 fn thrust_at(section: Section, percent: Percent) -> F64 {
-  (least, greatest) = thrust_range(section)
+  (least, greatest) = section.thrust_range()
   F64(percent) / 100.0 * if percent < 0 { -least } else { greatest }
 }
 
 // The moment curve at a thrust that's in range, or none if it's left out.
 fn drawn_moments(section: Section, thrust: F64) -> Contour? {
-  found = moment_curve(section, thrust) catch NoBalance {} { return none }
+  found = moment_curve(section, thrust) catch LeftOut {} { return none }
   some(found else panic("that thrust is in range"))
 }
 
@@ -264,7 +266,7 @@ test "there's a moment curve where only loads that bend the section pass" {
 }
 
 fn has_thrust_curve(section: Section, axis: Axis) -> Bool {
-  _ = thrust_curve(section, axis) catch NoBalance {} { return false }
+  _ = thrust_curve(section, axis) catch LeftOut {} { return false }
   true
 }
 

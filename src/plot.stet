@@ -1,6 +1,6 @@
 // Draws a closed curve with characters.
 import vectors { Vec2, vec2 }
-import ./curves { bounds }
+import ./bounds { bounds }
 
 // A grid of characters that spans the box from `low` to `high`.
 type Canvas { rows: List<List<u8>>, low: Vec2<F64>, high: Vec2<F64> }

@@ -52,7 +52,7 @@ const no_curve = "No balance was found for a part of this curve.\n"
 
 fn thrust_figure(section: Section, axis: Axis) -> Text {
   heading = "thrust N against M{axis.name}\n"
-  curve = curves.thrust_curve(section, axis) catch curves.NoBalance {} { return heading + no_curve }
+  curve = curves.thrust_curve(section, axis) catch curves.LeftOut {} { return heading + no_curve }
 
   heading + figure("M{axis.name} kNm", "N kN", curve, none)
 }
@@ -60,12 +60,12 @@ fn thrust_figure(section: Section, axis: Axis) -> Text {
 // A case's design load is marked if it has one, and if that's at the curve's thrust.
 fn moment_figure(section: Section, thrust: F64, case_number: Int, design_load: Forces?) -> Text {
   heading = "My against Mx at {fixed(thrust)} kN"
-  found = curves.moment_curve(section, thrust) catch curves.NoBalance {} {
+  found = curves.moment_curve(section, thrust) catch curves.LeftOut {} {
     return "{heading}\n{no_curve}"
   }
 
   curve = found else {
-    (least, greatest) = curves.thrust_range(section)
+    (least, greatest) = section.thrust_range()
     return "{heading}\nThere's a curve only between {fixed(least)} and {fixed(greatest)} kN.\n"
   }
 

@@ -234,6 +234,11 @@ pub fn Section.strongest_even(self, sign: F64) -> Forces {
   strongest
 }
 
+// The most that the section carries when it's evenly stretched, and evenly squeezed.
+pub fn Section.thrust_range(self) -> (F64, F64) {
+  (@strongest_even(-1.0).thrust, @strongest_even(1.0).thrust)
+}
+
 pub fn Section.forces(self, plane: Plane) -> Forces {
   var total = @concrete_resultant(plane)
   for bar in @bars {
