@@ -1,10 +1,9 @@
 // Adds points to a capacity curve until the lines between them keep near the capacity too.
 import parallel
-import vectors { Vec2, vec2 }
+import vectors { Vec2 }
+import ./route { Route }
 import ./section { Section }
-import ./slice {
-  Slice, has_full_share, has_near_share, has_passing_share, is_full, is_near_capacity,
-}
+import ./slice { Slice, has_full_share, has_near_share, is_full, is_near_capacity }
 
 const max_point_count = 200
 
@@ -31,16 +30,17 @@ type Line =
   | stuck  // so is this one's, and no point was found between its ends
 
 // `first` goes round `center`, which the section carries. Moments must go counterclockwise.
-pub fn refined(section: Section, slice: Slice, center: Vec2<F64>, first: [Vec2<F64>]) -> Contour {
+pub fn refined(section: Section, route: Route, center: Vec2<F64>, first: [Vec2<F64>]) -> Contour {
   claim if not result.is_rough {
-    every i in 0..result.points.size { is_line_near(section, slice, result.points, i) }
+    every i in 0..result.points.size { is_line_near(section, route.slice, result.points, i) }
   }
 
   // The points that are added are on the capacity.
   claim every point in result.points {
-    is_full(section, slice.load(point)) or any given in first { identical(given, point) }
+    is_full(section, route.slice.load(point)) or any given in first { identical(given, point) }
   }
 
+  slice = route.slice
   var points = copy first
   var lines = parallel.filled_by(first.size, i => {
     line(section, slice, first[i], first[next_index(i, first.size)], 0)
@@ -53,7 +53,7 @@ pub fn refined(section: Section, slice: Slice, center: Vec2<F64>, first: [Vec2<F
     }
 
     (from, to) = (points[i], points[next_index(i, points.size)])
-    point = point_between(section, slice, center, from, to)
+    point = route.point_between(section, center, from, to)
     if is_apart(point, from, to) and has_full_share(section, slice.load(point)) {
       points.insert(i + 1, point)
       lines[i] = line(section, slice, from, point, splits + 1)
@@ -89,27 +89,4 @@ fn next_to_split(lines: [Line]) -> (Size, Size)? {
 // At a jump, the points close in on its two ends and the line between them gets no shorter.
 fn is_apart(point: Vec2<F64>, from: Vec2<F64>, to: Vec2<F64>) -> Bool {
   min((point - from).length(), (point - to).length()) > 1e-5 * (to - from).length()
-}
-
-// Proposes the capacity that's next to the middle of a line.
-fn point_between(
-  section: Section,
-  slice: Slice,
-  center: Vec2<F64>,
-  from: Vec2<F64>,
-  to: Vec2<F64>,
-) -> Vec2<F64> {
-  middle = from.mix(to, 0.5)
-  if slice is :thrust_against(_) { return slice.towards(section, center, middle) }
-
-  // A moment curve can hook round, so that a line points at the center. So look across the line.
-  arms = vec2(section.size.y, section.size.x)
-  inward = (to - from).over(arms).perpendicular().times(arms)
-  if has_passing_share(section, slice.load(middle)) {
-    return slice.towards(section, middle, inward.scale(-0.25))
-  }
-
-  starts = [0.0625, 0.25, 1.0].map(part => middle + inward.scale(part))
-  start = starts.first_where(point => has_passing_share(section, slice.load(point))) else center
-  slice.towards(section, start, (middle - start).scale(0.5))
 }

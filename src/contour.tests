@@ -1,14 +1,15 @@
+import vectors { vec2 }
 import ./samples { Specimen, rectangular_section }
 
 // The capacities in pure compression, bending one way, tension and bending the other way.
 fn diamond(section: Section) -> List<Vec2<F64>> {
   [vec2(0.0, 1.0), vec2(1.0, 0.0), vec2(0.0, -1.0), vec2(-1.0, 0.0)].map(way => {
-    Slice.thrust_against(:x).towards(section, vec2(0.0, 0.0), way)
+    Route.for_thrusts(section, :x).towards(section, vec2(0.0, 0.0), way)
   })
 }
 
 fn refined_thrusts(section: Section, first: [Vec2<F64>]) -> Contour {
-  refined(section, :thrust_against(:x), vec2(0.0, 0.0), first)
+  refined(section, Route.for_thrusts(section, :x), vec2(0.0, 0.0), first)
 }
 
 test "points are added only where they're needed, and the first ones keep their order" {
@@ -33,11 +34,11 @@ test "a curve that needs more than 200 points gets 200, and is rough" {
 test "a line across a jump in the share is given up, and takes no points" {
   // Here the share jumps past 100% as both moments grow together.
   section = Specimen { shape: :rectangle, mix: :straight, bars: :plateau }.section()
-  slice = Slice.moments_at(-620.0)
+  route = Route.for_moments(section, -620.0)
   center = vec2(0.0, 0.0)
   first = [vec2(1.0, 0.0), vec2(0.0, 1.0), vec2(-1.0, 0.0), vec2(0.0, -1.0)].map(way => {
-    slice.towards(section, center, way.scale(10.0))
+    route.towards(section, center, way.scale(10.0))
   })
 
-  expect refined(section, slice, center, first) == Contour { points: first, is_rough: true }
+  expect refined(section, route, center, first) == Contour { points: first, is_rough: true }
 }

@@ -4,6 +4,7 @@ import ./capacity { rate }
 import ./materials { Concrete, Steel }
 import ./sample_files { ColumnFile, rigid_rectangle }
 import ./samples { Specimen, Weakening, channel_section, is_near, knots, rectangular_section }
+import ./slice { Slice }
 
 fn is_at_capacity(section: Section, thrust: F64, mx: F64, my: F64) -> Bool {
   rate(section, Forces { thrust, mx, my }).share() is some(share) and is_near(share, 1.0, 1e-5)
@@ -280,5 +281,5 @@ test "where rounding decides which loads balance, the bars' order doesn't decide
 test "loads far outside a moment curve that have no balance don't cost the curve" {
   set_time_limit(120s)
   section = rigid_rectangle("3e-9").section().with_sorted_bars()
-  expect center_to_draw_round(section, :moments_at(1000.0)) is not none
+  expect moment_center(section, 1000.0) is not none
 }

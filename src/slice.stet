@@ -1,7 +1,7 @@
-// A flat slice through the loads that a section might be given, and where its capacity lies there.
+// A flat slice through the loads that a section might be given, and the shares that a curve in it
+// is held to.
 import vectors { Vec2 }
-import ./capacity { find_limit, tolerance }
-import ./roots { find_root }
+import ./capacity { find_limit }
 import ./section { Forces, Section }
 
 pub type Axis = x | y
@@ -33,7 +33,7 @@ pub spec fn is_within_capacity(section: Section, load: Forces) -> Bool {
   load.is_zero() or (find_limit(section, load) is some(limit) and limit.share <= 1.000001)
 }
 
-// The shares that a curve is held to. A point's share is 1 only to within the searches' tolerances.
+// A point's share is 1 only to within the searches' tolerances.
 const least_near = 0.85
 const least_full = 0.9999
 const most_passing = 1.000001
@@ -72,31 +72,4 @@ pub fn has_near_passing_share(section: Section, load: Forces) -> Bool {
   }
 
   find_limit(section, load) is some(limit) and least_near <= limit.share <= most_passing
-}
-
-// A share that's over 1 by mere rounding would read 100.1%, so points are put just inside.
-const aimed_share = 1.0 - tolerance
-
-// Proposes the capacity on the line from `start` along `way`, or else returns `start`. A thrust
-// curve's lines must start at zero.
-pub fn Slice.towards(self, section: Section, start: Vec2<F64>, way: Vec2<F64>) -> Vec2<F64> {
-  if self is :moments_at(_) { return @drawn_out(section, start, way) }
-
-  // Here the whole load grows along the line, so one share says where the capacity is.
-  limit = find_limit(section, @load(way)) else return start
-  if not section.weakens() { return way.scale(1.0 / limit.share) }
-  @drawn_out(section, start, way.scale(aimed_share / limit.share))
-}
-
-// The length of `way` is the first guess.
-fn Slice.drawn_out(self, section: Section, start: Vec2<F64>, way: Vec2<F64>) -> Vec2<F64> {
-  var carried = start
-  _ = find_root(0.0, 1.0, 0.5, tolerance / 4.0, part => {
-    point = start + way.scale(part / (1.0 - part))
-    share = share_of(section, @load(point)) else return 1.0
-    if share <= 1.0 { carried = point }
-    (share - aimed_share) / (share + aimed_share)
-  })
-
-  carried
 }

@@ -6,6 +6,7 @@ import vectors { Vec2, vec2, vec3 }
 import ./capacity { find_limit, tolerance }
 import ./contour { Contour, refined, stays_near }
 import ./roots { find_root }
+import ./route { Route }
 import ./section { Plane, Section }
 import ./slice {
   Slice, has_near_passing_share, has_passing_share, is_full, is_near_capacity, is_within_capacity,
@@ -49,15 +50,15 @@ pub fn turned_curve(section: Section, thrust: F64) -> Contour? {
     middle += moments(section, plane).scale(1.0 / F64(planes.size))
   }
 
-  slice = Slice.moments_at(thrust)
-  if not has_passing_share(section, slice.load(middle)) { return none }
+  route = Route.for_moments(section, thrust)
+  if not has_passing_share(section, route.slice.load(middle)) { return none }
   points = parallel.map(planes, traced => {
     checked_point(section, thrust, drawn_in(section, thrust, traced, middle))
   }) catch OffCapacity {} {
     return none
   }
 
-  refined(section, slice, middle, points)
+  refined(section, route, middle, points)
 }
 
 data OffCapacity {}
