@@ -1,4 +1,4 @@
-import vectors { vec3 }
+import vectors { Vec2, vec2, vec3 }
 import ./bounds { bounds }
 import ./capacity { rate }
 import ./materials { Concrete, Steel }
