@@ -7,14 +7,19 @@ pub type Stress = F64 where 0.0 <= it <= 1e6, "a stress must be from 0 to 1,000,
 
 pub data Knot { strain: Strain, stress: Stress }
 
-// The strains between which a curve's stress keeps falling. A ripple loses at most 1% of the
-// curve's greatest stress, as the noise in a test record does.
-pub data Fall { from: F64, to: F64, is_ripple: Bool = false }
+// The strains between which a curve's stress keeps falling, and the stress that it loses.
+pub data Fall { from: F64, to: F64, loss: F64 }
+
+// The part of it that's between two strains, which mustn't both be to one side of it.
+pub fn Fall.part_between(self, least: F64, greatest: F64) -> F64 {
+  (min(greatest, @to) - max(least, @from)) / (@to - @from)
+}
 
 // Straight lines that join the knots, from the origin up to the strain at which the material fails.
 pub type Curve {
   pub readonly knots: List<Knot>,
   pub readonly falls: List<Fall>,
+  pub readonly greatest_stress: F64,
   runs: List<List<Run>>,
 } where knots.size >= 2
   claim @knots[0].strain == 0.0 and @knots[0].stress == 0.0
@@ -31,6 +36,10 @@ pub table CurveProblem | message: Str {
 
 const least_strain_step = 1e-9
 
+// Runs change the rounding, which can break a tie another way. So only a curve that needs them has
+// them: one with this many falls of any size, under which each load takes many steps.
+const falls_for_runs = 16
+
 fn Curve.new(knots: [Knot]) -> Curve {
   if knots.size < 2 { fail CurveProblem.too_short }
   if knots[0].strain != 0.0 or knots[0].stress != 0.0 { fail CurveProblem.not_from_origin }
@@ -39,10 +48,13 @@ fn Curve.new(knots: [Knot]) -> Curve {
     if step < least_strain_step { fail CurveProblem.strains_not_rising }
   }
 
-  // Runs change the rounding, which can break a tie another way. So only a curve that needs them
-  // has them: one with many falls, under which each load takes many steps.
   falls = find_falls(knots)
-  Curve { knots: copy knots, falls, runs: if falls.size >= 16 { find_runs(knots) } else { [] } }
+  Curve {
+    knots: copy knots,
+    falls,
+    greatest_stress: knots.map(knot => knot.stress).max() else panic("a curve has knots"),
+    runs: if falls.size >= falls_for_runs { find_runs(knots) } else { [] },
+  }
 }
 
 // The longest run that starts at a knot, and ends below a strain.
@@ -52,19 +64,16 @@ pub fn Curve.run_below(self, start: Size, strain: F64) -> Run? {
 }
 
 fn find_falls(knots: [Knot]) -> List<Fall> {
-  greatest = knots.map(knot => knot.stress).max() else panic("a curve has knots")
   var falls = List<Fall>(), top = 0.0
   for i in 1..knots.size {
     (low, high) = (knots[i - 1], knots[i])
     if high.stress >= low.stress { continue }
     if edit falls.last() is some(fall) and fall.to == low.strain {
-      fall.to = high.strain
+      (fall.to, fall.loss) = (high.strain, top - high.stress)
     } else {
-      falls.push(Fall { from: low.strain, to: high.strain })
+      falls.push(Fall { from: low.strain, to: high.strain, loss: low.stress - high.stress })
       top = low.stress
     }
-
-    falls[falls.size - 1].is_ripple = top - high.stress <= 0.01 * greatest
   }
 
   falls
@@ -77,14 +86,10 @@ pub fn Curve.falls_within(self, least: F64, greatest: F64) -> [Fall] {
 }
 
 // The greatest part of any one fall that's between two strains, from 0 to 1.
-pub fn Curve.fall_between(self, a: F64, b: F64, counts_ripples: Bool = true) -> F64 {
+pub fn Curve.fall_between(self, a: F64, b: F64) -> F64 {
+  (low, high) = (min(a, b), max(a, b))
   var greatest = 0.0
-  for fall in @falls_within(min(a, b), max(a, b)) {
-    if fall.is_ripple and not counts_ripples { continue }
-    within = min(max(a, b), fall.to) - max(min(a, b), fall.from)
-    greatest = max(greatest, within / (fall.to - fall.from))
-  }
-
+  for fall in @falls_within(low, high) { greatest = max(greatest, fall.part_between(low, high)) }
   greatest
 }
 

@@ -38,16 +38,9 @@ test "a curve that no material has is refused" {
 test "a curve's falls are its runs of falling stress, and a level stretch isn't one" {
   expect bilinear_concrete().curve.falls == [] and plastic_steel().curve.falls == []
   curve = Curve(knots([(0.0, 0.0), (0.1, 9.0), (0.2, 8.0), (0.3, 5.0), (0.4, 5.0), (0.5, 4.0)]))
-  expect curve.falls == [Fall { from: 0.1, to: 0.3 }, Fall { from: 0.4, to: 0.5 }]
+  expect curve.falls
+    == [Fall { from: 0.1, to: 0.3, loss: 4.0 }, Fall { from: 0.4, to: 0.5, loss: 1.0 }]
   expect curve.fall_between(0.0, 0.1) == 0.0 and curve.fall_between(0.3, 0.4) == 0.0
   expect is_near(curve.fall_between(0.15, 0.0), 0.25)
   expect is_near(curve.fall_between(0.25, 0.475), 0.75)
-}
-
-test "a fall is a ripple if all of it loses at most 1% of the greatest stress" {
-  stresses = [0.0, 50.0, 49.5, 60.0, 59.4, 58.8, 100.0]
-  curve = Curve(knots(List.filled_by(7, i => (F64(i) / 10.0, stresses[i]))))
-  expect curve.falls.map(fall => fall.is_ripple) == [true, false]
-  expect is_near(curve.fall_between(0.0, 0.35), 1.0)
-  expect is_near(curve.fall_between(0.0, 0.35, counts_ripples: false), 0.25)
 }

@@ -3,9 +3,12 @@
 // The section is strained as a stiff testing machine would strain it: a little further along the
 // load each time, and free to bend any other way. So it can be followed over a peak and through a
 // dip, where the load itself has to shrink.
+part ripples
+
 import math { tau }
 import vectors { Vec3 }
 import ./equilibrium { Frame, relax }
+import ./materials { Curve, Fall }
 import ./roots { find_root }
 import ./section { Plane, Section }
 
@@ -78,30 +81,18 @@ const allowed_stray = 0.002
 // Loads, travels or limit ratios that differ by less than this part may differ only by rounding.
 const rounding = 1e-9
 
-// Returns the stages up to the first strain limit.
-//
-// A measured curve has hundreds of ripples, and each would take several steps. Where the section
-// blurs them they hardly move the load, so they're stepped over. They do decide just where the top
-// is, so the way is then followed again from just below it.
-fn Machine.follow(self) -> List<Stage>? {
-  quick = try @follow_from([try @first_stage()], none)
-  if not quick.any(stage => @section.blurs_ripples(stage.strain)) { return quick }
-  top = try @highest(quick)
-  below = quick[1..].find_where(stage => is_near_top(quick[0], stage, top)) else 0
-  @follow_from(quick[..=below], top)
-}
-
-// Whether a step passes the top, or comes within the part of its load that blurred ripples can add.
-fn is_near_top(from: Stage, to: Stage, top: Stage) -> Bool {
-  from.travel <= top.travel <= to.travel or max(from.load, to.load) >= (1.0 - 1e-4) * top.load
-}
-
-// Adds to the stages so far. Blurred ripples count only near `top`.
-fn Machine.follow_from(self, take stages: List<Stage>, top: Stage?) -> List<Stage>? {
+// Adds to the stages so far, up to the first strain limit. `fall_in` gives the greatest part of a
+// fall that a step passes, and one that passes over half is shortened.
+fn Machine.follow_from(
+  self,
+  take stages: List<Stage>,
+  fall_in: fn(Stage, Stage) -> F64,
+) -> List<Stage>? {
   var from = stages[stages.size - 1], step = longest_step, most = greatest_load(stages)
   loop {
     tried = @advance(from, from.travel * (1.0 + step))
-    is_smooth = tried is some(stage) and @is_smooth(from, stage, most, top)
+    is_smooth =
+      tried is some(stage) and @is_straight(from, stage, most) and fall_in(from, stage) <= 0.5
     if not is_smooth and step > shortest_step {
       step /= 4.0
       continue
@@ -149,17 +140,14 @@ fn Machine.advance(self, from: Stage, travel: F64) -> Stage? {
 
 // Whether the way between two stages is too straight to hide a peak, a limit or a snap. `most` is
 // the greatest load so far.
-fn Machine.is_smooth(self, from: Stage, to: Stage, most: F64, top: Stage?) -> Bool {
+fn Machine.is_straight(self, from: Stage, to: Stage, most: F64) -> Bool {
   further = to.travel - from.travel
   bend = (to.heading - from.heading).scale(further)
   load_stray = (to.stiffness - from.stiffness).abs() * further
   spare = (1.0 - max(@ratio(from.strain), @ratio(to.strain))).abs()
-  counts_ripples =
-    (top is some(found) and is_near_top(from, to, found)) or not @section.blurs_ripples(from.strain)
   @section.largest_strain(bend) <= allowed_stray * @section.largest_strain(to.strain)
     and max(@ratio(bend), @ratio(-bend)) <= max(spare, 1e-4)
     and load_stray <= allowed_stray * max(most, to.load) + 10.0 * @frame.noise
-    and @section.fall_between(from.strain, to.strain, counts_ripples) <= 0.5
 }
 
 // Returns the stage between two at which `excess` reaches 0, or the last before it jumps past 0.

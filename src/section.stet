@@ -34,7 +34,7 @@ pub type Section {
   corners: List<Vec2<F64>>,
   bars: List<Vec2<F64>>,
   bar_radius: F64,
-  concrete: Concrete,
+  pub readonly concrete: Concrete,
   steel: Steel,
 }
 
@@ -139,23 +139,23 @@ pub fn Section.weakens(self) -> Bool {
 }
 
 // The greatest part of a fall that a bar, or the most squeezed concrete, passes between two
-// strains. A bar's ripples always count, as all of its steel is at one strain.
-pub fn Section.fall_between(self, a: Vec3<F64>, b: Vec3<F64>, counts_ripples: Bool = true) -> F64 {
+// strains.
+pub fn Section.fall_between(self, a: Vec3<F64>, b: Vec3<F64>) -> F64 {
+  max(@concrete.curve.fall_between(@most_squeezed(a), @most_squeezed(b)), @bar_fall_between(a, b))
+}
+
+pub fn Section.most_squeezed(self, strain: Vec3<F64>) -> F64 { @strain_range(@to_plane(strain)).1 }
+
+// The greatest part of a fall that a bar passes between two strains.
+pub fn Section.bar_fall_between(self, a: Vec3<F64>, b: Vec3<F64>) -> F64 {
   (from, to) = (@to_plane(a), @to_plane(b))
-  var greatest =
-    @concrete.curve.fall_between(@strain_range(from).1, @strain_range(to).1, counts_ripples)
+  var greatest = 0.0
   for bar in @bars {
     in_bar = @steel.curve.fall_between(from.strain(bar).abs(), to.strain(bar).abs())
     greatest = max(greatest, in_bar)
   }
 
   greatest
-}
-
-// Whether the concrete's strain spans so many of its curve's ripples that they all but cancel out.
-pub fn Section.blurs_ripples(self, strain: Vec3<F64>) -> Bool {
-  (least, greatest) = @strain_range(@to_plane(strain))
-  @concrete.curve.falls_within(least, greatest).count(fall => fall.is_ripple) >= 16
 }
 
 // No concrete is squeezed, and no bar is squeezed or stretched, past the last strain on its curve,
