@@ -3,7 +3,7 @@ import math { pi }
 import vectors { Vec3 }
 import ./equilibrium { settle }
 import ./loading { earlier_limit }
-import ./peak { ascend }
+import ./peak { Ascent, ascend }
 import ./roots { find_root }
 import ./section { Forces, Plane, Section }
 
@@ -70,25 +70,20 @@ pub fn rate(section: Section, load: Forces) -> Rating {
       and (section.weakens() or (section.limit_ratio(limit.plane) - 1.0).abs() <= 1e-7)
   }
 
+  // A load case gets the same capacity as a curve's point does.
+  claim if result.limit() is some(limit) { identical(find_limit(section, load), some(limit)) }
+
   if load.is_zero() { return :unloaded }
-  if section.weakens() { return rate_by_peak(section, load) else :unbalanced }
-  limit = find_limit(section, load) else return :unbalanced
+  found = find_capacity(section, load) else return :unbalanced
+  limit = found.limit
   if not (limit.share <= 1.0) { return :overloaded(limit) }
-  if carries(section, load, limit.plane, limit.forces) { return :carried(limit, limit.plane) }
+
+  // Next to a peak, `settle` can leap over the balance. So it's first looked for on the way up.
+  guess = found.ascent?.plane_under(limit.share) else limit.plane
+  if carries(section, load, guess, limit.forces) { return :carried(limit, guess) }
   plane = settle(section, load, plane => carries(section, load, plane, limit.forces))
     else return :unbalanced
   :carried(limit, plane)
-}
-
-// Next to a peak, `settle` can leap over the balance. So it's first looked for on the way up.
-fn rate_by_peak(section: Section, load: Forces) -> Rating? {
-  ahead = try direction(section.to_vector(load))
-  ascent = try ascend(section, ahead)
-  limit = try to_limit(section, load, ahead, ascent.peak_plane())
-  if not (limit.share <= 1.0) { return :overloaded(limit) }
-  on_the_way = ascent.plane_under(limit.share)
-  if carries(section, load, on_the_way, limit.forces) { return :carried(limit, on_the_way) }
-  :carried(limit, try settle(section, load, plane => carries(section, load, plane, limit.forces)))
 }
 
 // How far forces may be from a balance, as a part of the capacity, and a strain from its limit.
@@ -116,22 +111,32 @@ pub fn carries(section: Section, load: Forces, plane: Plane, capacity: Forces) -
     and is_close(section, load, section.forces(plane), capacity)
 }
 
-// The limit surface can fold, so that a growing load meets it more than once. That's rare, but
-// several searches are compared.
-const limits_compared = 8
-const max_attempts = 64
-
 // Returns the state at the load's capacity, or none if the load is zero or no balance is found.
 pub fn find_limit(section: Section, load: Forces) -> Limit? {
   claim if result is some(limit) { is_limit(section, load, limit) }
 
+  find_capacity(section, load)?.limit
+}
+
+// A limit that may be a peak comes with the way up to it.
+data Capacity { limit: Limit, ascent: Ascent? }
+
+// Where no material's curve falls, the load only grows, so its capacity is at a strain limit.
+fn find_capacity(section: Section, load: Forces) -> Capacity? {
+  claim if result is some(found) { is_limit(section, load, found.limit) }
+
   ahead = try direction(section.to_vector(load))
-  if section.weakens() {
-    ascent = try ascend(section, ahead)
-    return to_limit(section, load, ahead, ascent.peak_plane())
+  if not section.weakens() {
+    return Capacity { limit: try first_strain_limit(section, load, ahead), ascent: none }
   }
 
-  // Where no curve falls, the load only grows, so the capacity is at the lowest strain limit.
+  ascent = try ascend(section, ahead)
+  Capacity { limit: try to_limit(section, load, ahead, ascent.peak_plane()), ascent }
+}
+
+fn first_strain_limit(section: Section, load: Forces, ahead: Vec3<F64>) -> Limit? {
+  claim if result is some(limit) { is_limit(section, load, limit) }
+
   var lowest = try lowest_searched(section, load, ahead)
 
   // The searches can all miss a limit that the growing load meets sooner, or even several.
@@ -142,6 +147,11 @@ pub fn find_limit(section: Section, load: Forces) -> Limit? {
     lowest = earlier
   }
 }
+
+// The limit surface can fold, so that a growing load meets it more than once. That's rare, but
+// several searches are compared.
+const limits_compared = 8
+const max_attempts = 64
 
 fn lowest_searched(section: Section, load: Forces, ahead: Vec3<F64>) -> Limit? {
   claim if result is some(limit) { is_limit(section, load, limit) }

@@ -4,8 +4,8 @@ import ./geometry { Outline, Point }
 import ./layout { Layout }
 import ./materials { Concrete }
 import ./samples {
-  Step, Weakening, bilinear_concrete, channel_section, is_near, knots, plastic_steel, points,
-  rectangular_section,
+  Specimen, Step, Weakening, bilinear_concrete, channel_section, is_near, knots, plastic_steel,
+  points, rectangular_section,
 }
 
 fn share(section: Section, thrust: F64, mx: F64, my: F64) -> F64 {
@@ -205,12 +205,17 @@ test "a growing load is within the limits all the way up to its capacity" (a: St
 }
 
 test "searches that fail are tried again, as they can hide a lower limit" {
-  // The first eight searches find only a limit at which this load's share is 106%.
-  concrete = Concrete(knots([(0.0, 0.0), (0.002, 60.0), (0.0021, 0.0), (0.01, 0.0)]))
-  section = Section(samples.rectangular_layout(), 25, concrete, plastic_steel())
-  load = Forces { thrust: 1420.0, mx: 52.0, my: -8.0 }
-  lowest = lowest_searched(section, load, section.to_vector(load).normalize_or_zero())
-  expect lowest is some(limit) and is_near(limit.share, 1.224, 1e-3)
+  section = Specimen { shape: :rectangle, mix: :straight, bars: :plateau }.section()
+  load = Forces { thrust: -360.0, mx: -4.0, my: -3.0 }
+  ahead = direction(section.to_vector(load)) else panic("the load isn't zero")
+  expect not section.weakens()
+
+  // One of the first eight searches fails, and the rest find only a limit that's too high.
+  tried = List.filled_by(8, i => to_limit(section, load, ahead, search(section, ahead, i))?.share)
+  first = tried.filter_map(found => found)
+  expect first.size < 8 and first.all(found => found < 0.526)
+  expect lowest_searched(section, load, ahead) is some(limit) and is_near(limit.share, 0.683, 1e-3)
+  expect is_near(share(section, load.thrust, load.mx, load.my), 0.683, 1e-3)
 }
 
 test "a load that's next to the peak of a falling curve passes" {
