@@ -1,7 +1,7 @@
 // Reads the JSON file that describes a column and its load cases.
 import json { Json }
 import ./geometry { Coordinate, Outline, OutlineProblem, Point }
-import ./layout { Cover, Diameter, Layout, Millimeters }
+import ./layout { Cover, Diameter, Layout, Millimeters, area_of_bar }
 import ./materials { Concrete, Knot, Steel, Strain, Stress }
 import ./member { Member, Strut }
 import ./section { Forces, Section }
@@ -34,11 +34,11 @@ pub fn Column.strut(self, diameter: Diameter) -> Strut? {
 
 // In mm².
 pub fn Column.steel_area(self, diameter: Diameter) -> F64 {
-  @section(diameter).bar_area * F64(@layout.bars.size)
+  area_of_bar(diameter) * F64(@layout.bars.size)
 }
 
 pub fn Column.steel_percentage(self, diameter: Diameter) -> F64 {
-  100.0 * @steel_area(diameter) / @section(diameter).area
+  100.0 * @steel_area(diameter) / @layout.outline.area()
 }
 
 pub data InvalidColumn { message: Text }

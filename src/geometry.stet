@@ -123,6 +123,21 @@ pub fn Outline.new(corners: [Point]) -> Outline {
   Outline { edges }
 }
 
+// The position of the leftmost corner, or of the lowest of several. What's measured from there has
+// the same rounding however the outline was drawn.
+pub fn Outline.leftmost(self) -> Size {
+  @edges.find_min_by(edge => (edge.from.x, edge.from.y)) else panic("an outline has corners")
+}
+
+// In mm².
+pub fn Outline.area(self) -> F64 { @area_and_centroid(origin).0.abs() }
+
+// In mm, where the outline was drawn.
+pub fn Outline.centroid(self) -> Vec2<F64> {
+  datum = @edges[@leftmost()].from
+  datum.mm_from(origin) + @area_and_centroid(datum).1
+}
+
 // The area in mm², which is negative if the corners go clockwise, and the centroid in mm from
 // `datum`. The sums are exact, so a thin outline loses nothing to rounding.
 pub fn Outline.area_and_centroid(self, datum: Point) -> (F64, Vec2<F64>) {

@@ -1,4 +1,4 @@
-import ./samples { ell, point, points }
+import ./samples { ell, is_near, point, points }
 
 test "an outline may go round either way, and may repeat its first corner" {
   expect Outline(points([(0, 0), (4, 0), (0, 3)])).edges.size == 3
@@ -106,4 +106,19 @@ test "a small outline holds as many grid points as Pick's theorem gives for its 
 
     expect outline.area_and_centroid(origin).0.abs() == F64(inside) + F64(on_edges) / 2.0 - 1.0
   }
+}
+
+test "an L's area and centroid" {
+  outline = ell()
+  expect is_near(outline.area(), 200_000.0)
+  expect is_near(outline.centroid().x, 220.0) and is_near(outline.centroid().y, 220.0)
+}
+
+test "a long sliver has an area and a centroid" {
+  outline = Outline([
+    Point { x: -100_000_000, y: -100_000_000 },
+    Point { x: 100_000_000, y: 99_999_999 },
+    Point { x: 99_999_999, y: 99_999_998 },
+  ])
+  expect outline.area() == 5e-7 and is_near(outline.centroid().x, 33_333.333)
 }

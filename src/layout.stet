@@ -1,10 +1,14 @@
 // Whether bars of a given size fit where the engineer put them.
+import math { pi }
 import ./geometry { Edge, Outline, Point }
 
 // A Millimeters' `units` are the micrometers that the geometry uses.
 pub type Millimeters = Decimal(3)
 pub type Diameter = Millimeters where 0 < it <= 100_000, "must be above 0, and at most 100,000 mm"
 pub type Cover = Millimeters where 0 <= it <= 100_000, "must be from 0 to 100,000 mm"
+
+// In mm².
+pub fn area_of_bar(diameter: Diameter) -> F64 { pi * F64(diameter) * F64(diameter) / 4.0 }
 
 // `bars` has each bar's center. `cover` is measured from a bar's surface.
 pub data Layout { outline: Outline, bars: List<Point>, cover: Cover }

@@ -7,7 +7,7 @@ import ./column { Column, LoadCase }
 import ./contour { Contour }
 import ./curves
 import ./design { Design, Trial, governing_case }
-import ./layout { Millimeters, Misfit }
+import ./layout { Layout, Millimeters, Misfit }
 import ./plot
 import ./section { Forces, Plane, Section }
 import ./slice { Axis }
@@ -15,7 +15,7 @@ import ./slice { Axis }
 // `shown` is the trial whose curves and load cases are given. Its moment curve is at `thrust`, or
 // else at the worst case's.
 pub fn write(column: Column, design: Design, shown: Trial?, thrust: F64?) -> Text {
-  var parts: List<Text> = [describe_section(column)]
+  var parts: List<Text> = [describe_section(column.layout)]
   if shown is some(trial) and trial.outcome is :rated(findings) {
     section = column.section(trial.diameter)
     bars = "{mm(trial.diameter)} bars"
@@ -41,11 +41,11 @@ pub fn write(column: Column, design: Design, shown: Trial?, thrust: F64?) -> Tex
   parts.join("\n")
 }
 
-fn describe_section(column: Column) -> Text {
-  section = column.section(column.bar_sizes[0])
-  centroid = "({fixed(section.centroid.x)}, {fixed(section.centroid.y)})"
-  bars = column.layout.bars.size.with_noun("bar", "bars")
-  "Section of {section.area.to_fixed(0)} mm² with {bars}. Moments are about its centroid, {centroid}.\n"
+fn describe_section(layout: Layout) -> Text {
+  (area, centroid) = (layout.outline.area().to_fixed(0), layout.outline.centroid())
+  at = "({fixed(centroid.x)}, {fixed(centroid.y)})"
+  bars = layout.bars.size.with_noun("bar", "bars")
+  "Section of {area} mm² with {bars}. Moments are about its centroid, {at}.\n"
 }
 
 const no_curve = "No balance was found for a part of this curve.\n"

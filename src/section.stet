@@ -1,11 +1,9 @@
 // The forces that a cross-section carries under a given strain. Compression is positive.
 part integration
 
-import math { pi }
 import vectors { Vec2, Vec3, vec2, vec3 }
 import ./displaced { mean_over_circle }
-import ./geometry { origin }
-import ./layout { Diameter, Layout }
+import ./layout { Diameter, Layout, area_of_bar }
 import ./materials { Concrete, Curve, Knot, Steel }
 import ./runs { Run }
 
@@ -26,21 +24,17 @@ pub data Plane { at_centroid: F64, slope: Vec2<F64> }
 
 pub fn Plane.strain(self, point: Vec2<F64>) -> F64 { @at_centroid + @slope.dot(point) }
 
-// Lengths are in mm. `corners` go counterclockwise, and they and `bars` are measured from
-// `centroid`.
+// Lengths are in mm. `corners` go counterclockwise, and they and `bars` are measured from the
+// outline's centroid.
 pub type Section {
-  pub readonly area: F64,
-  pub readonly centroid: Vec2<F64>,
-  pub readonly bar_area: F64,
   pub readonly size: Vec2<F64>,  // how far the outline reaches from the centroid, in x and in y
   corners: List<Vec2<F64>>,
   bars: List<Vec2<F64>>,
+  bar_area: F64,
   bar_radius: F64,
   pub readonly concrete: Concrete,
   steel: Steel,
 }
-
-fn area_of_bar(diameter: Diameter) -> F64 { pi * F64(diameter) * F64(diameter) / 4.0 }
 
 pub fn Section.new(
   layout: Layout,
@@ -51,7 +45,7 @@ pub fn Section.new(
   // Everything is measured and listed from the leftmost corner, so that even the rounding is the
   // same however the outline was drawn. Where there are several limits, rounding can pick one.
   drawn = layout.outline.edges.map(edge => edge.from)
-  first = drawn.find_min_by(corner => (corner.x, corner.y)) else panic("an outline has corners")
+  first = layout.outline.leftmost()
   datum = drawn[first]
   (signed_area, centroid) = layout.outline.area_and_centroid(datum)
   step = if signed_area < 0.0 { -1 } else { 1 }
@@ -63,12 +57,10 @@ pub fn Section.new(
   for corner in corners { size = size.max(corner.abs()) }
   bars = layout.bars.map(bar => bar.mm_from(datum) - centroid)
   Section {
-    area: signed_area.abs(),
-    centroid: datum.mm_from(origin) + centroid,
-    bar_area: area_of_bar(diameter),
     size,
     corners,
     bars,
+    bar_area: area_of_bar(diameter),
     bar_radius: F64(diameter) / 2.0,
     concrete,
     steel,

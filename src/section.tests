@@ -1,3 +1,4 @@
+import math { pi }
 import ./fiber_model
 import ./geometry { Outline, Point }
 import ./samples {
@@ -6,21 +7,6 @@ import ./samples {
 }
 
 fn plane(at_centroid: F64, x: F64, y: F64) -> Plane { Plane { at_centroid, slope: vec2(x, y) } }
-
-test "an L's area and centroid" {
-  section = without_bars(ell())
-  expect is_near(section.area, 200_000.0)
-  expect is_near(section.centroid.x, 220.0) and is_near(section.centroid.y, 220.0)
-}
-
-test "a long sliver has an area and a centroid" {
-  section = without_bars(Outline([
-    Point { x: -100_000_000, y: -100_000_000 },
-    Point { x: 100_000_000, y: 99_999_999 },
-    Point { x: 99_999_999, y: 99_999_998 },
-  ]))
-  expect section.area == 5e-7 and is_near(section.centroid.x, 33_333.333)
-}
 
 test "a drawing that's moved, reversed or begun at another corner gives the very same section" (
   x: i16,
@@ -34,11 +20,11 @@ test "a drawing that's moved, reversed or begun at another corner gives the very
   var redrawn = corners[start..] + corners[..start]
   if is_reversed { redrawn.reverse() }
 
-  drawn = section_moved_by(corners, bars, 0, 0)
-  moved = section_moved_by(redrawn, bars, 3001 * Int(x), 3001 * Int(y))
-  expect Section { ..moved, centroid: drawn.centroid } == drawn
-  expect is_near(moved.centroid.x - drawn.centroid.x, 3.001 * F64(x))
-  expect is_near(moved.centroid.y - drawn.centroid.y, 3.001 * F64(y))
+  drawn = layout_moved_by(corners, bars, 0, 0)
+  moved = layout_moved_by(redrawn, bars, 3001 * Int(x), 3001 * Int(y))
+  expect section_of(moved) == section_of(drawn) and moved.outline.area() == drawn.outline.area()
+  shift = moved.outline.centroid() - drawn.outline.centroid()
+  expect is_near(shift.x, 3.001 * F64(x)) and is_near(shift.y, 3.001 * F64(y))
 }
 
 test "with its bars sorted, a section is the very same in whatever order they were listed" (
@@ -48,17 +34,19 @@ test "with its bars sorted, a section is the very same in whatever order they we
   bars = points(fiber_model.channel().bars)
   var shuffled = copy bars
   for (a, b) in swaps { shuffled.swap(Int(a) % bars.size, Int(b) % bars.size) }
-  expect section_moved_by(corners, shuffled, 0, 0).with_sorted_bars()
-    == section_moved_by(corners, bars, 0, 0).with_sorted_bars()
+  expect section_of(layout_moved_by(corners, shuffled, 0, 0)).with_sorted_bars()
+    == section_of(layout_moved_by(corners, bars, 0, 0)).with_sorted_bars()
 }
 
-fn section_moved_by(corners: [Point], bars: [Point], x: Int, y: Int) -> Section {
-  layout = Layout {
+fn layout_moved_by(corners: [Point], bars: [Point], x: Int, y: Int) -> Layout {
+  Layout {
     outline: Outline(corners.map(corner => Point { x: corner.x + x, y: corner.y + y })),
     bars: bars.map(bar => Point { x: bar.x + x, y: bar.y + y }),
     cover: 0,
   }
+}
 
+fn section_of(layout: Layout) -> Section {
   Section(layout, 20, bilinear_concrete(), plastic_steel())
 }
 
