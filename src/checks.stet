@@ -1,7 +1,7 @@
 // Gives a load case each of its checks, and finds the one that governs.
 import ./capacity { Rating, rate }
 import ./column { LoadCase }
-import ./member { Length, Strut }
+import ./member { Length, Reinforced, Strut }
 import ./section { Forces, Section }
 
 pub table Check | label: Str {
@@ -32,54 +32,58 @@ spec fn passes_bowed(section: Section, strut: Strut, thrust: F64, mx: F64, my: F
 
 // The rule for a case: it passes as it's given, it doesn't buckle, and under a thrust it passes
 // each check at mid-height that applies.
-pub spec fn passes_every_check(section: Section, strut: Strut?, case: LoadCase) -> Bool {
+pub spec fn passes_every_check(reinforced: Reinforced, case: LoadCase) -> Bool {
+  section = reinforced.section
   if not rate(section, case.load).passes() { return false }
-  column = strut else return true
+  strut = reinforced.strut else return true
   thrust = case.load.thrust
-  if column.buckling_ratio(thrust) is not none { return false }
+  if strut.buckling_ratio(thrust) is not none { return false }
   if not (thrust > 0.0) { return true }
 
   (mx, my) = (case.cmx * case.load.mx, case.cmy * case.load.my)
-  least_mx = thrust * column.member.eccentricities.0 / 1e3
-  least_my = thrust * column.member.eccentricities.1 / 1e3
-  passes_bowed(section, column, thrust, mx, my)
+  least_mx = thrust * strut.member.eccentricities.0 / 1e3
+  least_my = thrust * strut.member.eccentricities.1 / 1e3
+  passes_bowed(section, strut, thrust, mx, my)
     and (not (least_mx > mx.abs() * (1.0 + 1e-14))
-      or (passes_bowed(section, column, thrust, least_mx, my)
-        and passes_bowed(section, column, thrust, -least_mx, my)))
+      or (passes_bowed(section, strut, thrust, least_mx, my)
+        and passes_bowed(section, strut, thrust, -least_mx, my)))
     and (not (least_my > my.abs() * (1.0 + 1e-14))
-      or (passes_bowed(section, column, thrust, mx, least_my)
-        and passes_bowed(section, column, thrust, mx, -least_my)))
+      or (passes_bowed(section, strut, thrust, mx, least_my)
+        and passes_bowed(section, strut, thrust, mx, -least_my)))
 }
 
 // Without a strut, a case gets only `end`.
-pub fn assess(section: Section, strut: Strut?, case: LoadCase) -> Finding {
-  claim result.passes() == passes_every_check(section, strut, case)
+pub fn assess(reinforced: Reinforced, case: LoadCase) -> Finding {
+  claim result.passes() == passes_every_check(reinforced, case)
 
   // What's reported is the rating of the design load that's reported, at the case's own thrust.
   claim if result is :checked(found) {
-    identical(found.rating, rate(section, found.load))
+    identical(found.rating, rate(reinforced.section, found.load))
       and identical(found.load.thrust, case.load.thrust)
   }
 
-  claim if strut is none {
+  claim if reinforced.strut is none {
     result is :checked(found) and identical(found.load, case.load)
   }
 
   // A member never makes a failing case pass, or lowers its share.
-  claim if result.passes() { rate(section, case.load).passes() }
-  claim if result is :checked(found) { height(found.rating) >= height(rate(section, case.load)) }
+  claim if result.passes() { rate(reinforced.section, case.load).passes() }
+  claim if result is :checked(found) {
+    height(found.rating) >= height(rate(reinforced.section, case.load))
+  }
 
   // A case at or above the buckling thrust buckles.
-  claim if strut?.buckling_thrust is some(buckling) and case.load.thrust > 0.0 {
+  claim if reinforced.strut?.buckling_thrust is some(buckling) and case.load.thrust > 0.0 {
     case.load.thrust < buckling or result is :buckles(_)
   }
 
+  section = reinforced.section
   thrust = case.load.thrust
-  if strut?.buckling_ratio(thrust) is some(ratio) { return :buckles(ratio) }
+  if reinforced.strut?.buckling_ratio(thrust) is some(ratio) { return :buckles(ratio) }
   var governing = checked(section, :end, case.load)
-  if strut is some(column) and thrust > 0.0 {
+  if reinforced.strut is some(strut) and thrust > 0.0 {
     spec at_end = governing
-    starts = starting_moments(column, case)
+    starts = starting_moments(strut, case)
     for done, (check, mx, my) in starts {
       // What governs is always a rated design load, at the case's own thrust.
       invariant is_rated(section, governing) and identical(governing.load.thrust, thrust)
@@ -88,10 +92,10 @@ pub fn assess(section: Section, strut: Strut?, case: LoadCase) -> Finding {
       invariant height(governing.rating) >= height(at_end.rating)
       invariant governing.rating.passes()
         == (at_end.rating.passes() and every start in starts[..done] {
-          passes_bowed(section, column, thrust, start.1, start.2)
+          passes_bowed(section, strut, thrust, start.1, start.2)
         })
 
-      later = checked(section, check, column.bow(thrust, mx, my))
+      later = checked(section, check, strut.bow(thrust, mx, my))
       if takes_over(later.rating, governing.rating) { governing = later }
     }
   }

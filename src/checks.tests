@@ -12,7 +12,7 @@ fn case_of(thrust: F64, mx: F64, my: F64) -> LoadCase {
 }
 
 fn governing(section: Section, member: Member, case: LoadCase) -> Checked {
-  :checked(found) = assess(section, Strut(member, section), case) else panic("it buckled")
+  :checked(found) = assess(Reinforced(section, member), case) else panic("it buckled")
   found
 }
 
@@ -49,11 +49,10 @@ test "a thrust of zero or less gets only the end's check" {
 }
 
 test "a case buckles at the buckling thrust, even with no moment" {
-  section = rectangular_section()
-  strut = Strut(samples.member(20_000.0, 20_000.0), section)
-  buckling = strut.buckling_thrust else panic("it has a length")
+  reinforced = Reinforced(rectangular_section(), samples.member(20_000.0, 20_000.0))
+  buckling = reinforced.strut?.buckling_thrust else panic("it has a length")
   part = each(1.0, 2.0)
-  found = assess(section, strut, case_of(part * buckling, 0.0, 0.0))
+  found = assess(reinforced, case_of(part * buckling, 0.0, 0.0))
   expect found is :buckles(ratio) and ratio == part and not found.passes()
 }
 
@@ -100,8 +99,8 @@ fn MemberCase.member(self) -> Member {
 
 test "adding a member never lowers a share, or makes a failing case pass" (given: MemberCase) {
   section = channel_section()
-  alone = assess(section, none, given.case())
-  whole = assess(section, Strut(given.member(), section), given.case())
+  alone = assess(Reinforced(section, none), given.case())
+  whole = assess(Reinforced(section, given.member()), given.case())
   expect whole.severity() >= alone.severity() and (alone.passes() or not whole.passes())
 }
 
@@ -111,7 +110,7 @@ fn redrawn(given: MemberCase, place: fn(Int, Int) -> (Int, Int)) -> (Bool, F64) 
   bars = points(fiber_model.channel().bars.map(((x, y)) => place(x, y)))
   layout = Layout { outline, bars, cover: 0 }
   section = Section(layout, 25, samples.bilinear_concrete(), plastic_steel())
-  assess(section, Strut(given.member(), section), given.case()).severity()
+  assess(Reinforced(section, given.member()), given.case()).severity()
 }
 
 fn swapped(pair: (Part, Part)) -> (Part, Part) { (pair.1, pair.0) }

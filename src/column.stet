@@ -3,7 +3,7 @@ import json { Json }
 import ./geometry { Coordinate, Outline, OutlineProblem, Point }
 import ./layout { Cover, Diameter, Layout, Millimeters, area_of_bar }
 import ./materials { Concrete, Knot, Steel, Strain, Stress }
-import ./member { Member, Strut }
+import ./member { Member, Reinforced }
 import ./section { Forces, Section }
 
 pub type Factor = F64 where 0.0 <= it <= 1.0, "must be from 0 to 1"
@@ -26,10 +26,11 @@ pub fn Column.section(self, diameter: Diameter) -> Section {
   Section(@layout, diameter, @concrete, @steel)
 }
 
-pub fn Column.strut(self, diameter: Diameter) -> Strut? {
-  claim identical(result?.member, @member)
+pub fn Column.reinforced(self, diameter: Diameter) -> Reinforced {
+  claim identical(result.section, @section(diameter))
+  claim identical(result.strut?.member, @member)
 
-  Strut(try @member, @section(diameter))
+  Reinforced(@section(diameter), @member)
 }
 
 // In mm².

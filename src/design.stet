@@ -20,9 +20,8 @@ spec fn all_bars_fit(column: Column, diameter: Diameter) -> Bool {
 spec fn fits_and_passes(column: Column, diameter: Diameter) -> Bool {
   opaque
 
-  all_bars_fit(column, diameter) and every case in column.cases {
-    passes_every_check(column.section(diameter), column.strut(diameter), case)
-  }
+  all_bars_fit(column, diameter)
+    and every case in column.cases { passes_every_check(column.reinforced(diameter), case) }
 }
 
 pub fn Trial.passes(self) -> Bool {
@@ -42,7 +41,7 @@ fn try_size(column: Column, diameter: Diameter) -> Trial {
   // The results keep the load cases in their order.
   claim if result.outcome is :rated(findings) {
     findings.size == column.cases.size and every i, case in column.cases {
-      identical(findings[i], assess(column.section(diameter), column.strut(diameter), case))
+      identical(findings[i], assess(column.reinforced(diameter), case))
     }
   }
 
@@ -52,8 +51,8 @@ fn try_size(column: Column, diameter: Diameter) -> Trial {
     return Trial { diameter, outcome: :refused(misfits), has_enough_steel }
   }
 
-  (section, strut) = (column.section(diameter), column.strut(diameter))
-  findings = parallel.map(column.cases, case => assess(section, strut, case))
+  reinforced = column.reinforced(diameter)
+  findings = parallel.map(column.cases, case => assess(reinforced, case))
   Trial { diameter, outcome: :rated(findings), has_enough_steel }
 }
 

@@ -74,3 +74,10 @@ pub fn Strut.bow(self, thrust: F64, mx: F64, my: F64) -> Forces {
   b = (left.xx * my - left.xy * mx) / determinant(left)
   Forces { thrust, mx: mx + thrust * a * @reach.0, my: my + thrust * b * @reach.1 }
 }
+
+// A column with bars of one size. It has a strut if it's a member, and is otherwise only a section.
+pub type Reinforced { pub readonly section: Section, pub readonly strut: Strut? }
+
+pub fn Reinforced.new(section: Section, member: Member?) -> Reinforced {
+  Reinforced { section, strut: member.map(given => Strut(given, section)) }
+}

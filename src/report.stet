@@ -183,7 +183,7 @@ fn size_table(column: Column, design: Design) -> Text {
   for trial in design.trials {
     var row: List<Text> = [mm(trial.diameter), column.steel_area(trial.diameter).to_fixed(0)]
     row.push("{column.steel_percentage(trial.diameter).to_fixed(2)}%")
-    if column.strut(trial.diameter) is some(strut) {
+    if column.reinforced(trial.diameter).strut is some(strut) {
       buckling = strut.buckling_thrust.map(fixed) else "none"
       row.push(if trial.outcome is :refused(_) { "" } else { buckling })
     }
