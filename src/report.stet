@@ -1,6 +1,6 @@
 // Writes a design as text for the terminal.
 import parallel
-import unicode
+import unicode { Align }
 import vectors { Vec2, vec2 }
 import ./checks { Finding }
 import ./column { Column, LoadCase }
@@ -104,105 +104,147 @@ fn point_table(across: Str, up: Str, points: [Vec2<F64>]) -> Text {
     rows[1 + i % points_per_column].append([fixed(point.x), fixed(point.y)])
   }
 
-  unicode.format_table(rows, rows[0].map(_ => unicode.Align.right))
+  unicode.format_table(rows, rows[0].map(_ => Align.right))
+}
+
+// The columns of the table of load cases. Words are aligned left, and figures right.
+table CaseField | title: Str   | align: Align | needs_member: Bool {
+  number        | "#"          | :right       | false
+  case_name     | "Case"       | :left        | false
+  thrust        | "Thrust kN"  | :right       | false
+  mx            | "Mx kNm"     | :right       | false
+  my            | "My kNm"     | :right       | false
+  check         | "Check"      | :left        | true
+  design_mx     | "Design Mx"  | :right       | true
+  design_my     | "Design My"  | :right       | true
+  share         | "Share"      | :right       | false
+  result        | "Result"     | :left        | false
+  axis_angle    | "Axis angle" | :right       | false
+  depth         | "Depth mm"   | :right       | false
+}
+
+fn case_fields(column: Column) -> List<CaseField> {
+  claim result.size > 2 and result[0] == :number and result[1] == :case_name and result.has(:result)
+
+  CaseField.all.filter(field => column.member is not none or not field.needs_member)
 }
 
 fn case_table(column: Column, section: Section, findings: [Finding]) -> Text {
-  var heading: List<Text> = ["#", "Case", "Thrust kN", "Mx kNm", "My kNm"]
-  if column.member is not none { heading.append(["Check", "Design Mx", "Design My"]) }
-  heading.append(["Share", "Result", "Axis angle", "Depth mm"])
-  aligned_table(heading, case_rows(column.cases, findings, section, column.member is not none))
-}
-
-// Words are aligned left, and figures right.
-fn aligned_table(heading: List<Text>, rows: List<List<Text>>) -> Text {
-  alignments = heading.map(title => {
-    if title is "Case" | "Check" | "Result" { unicode.Align.left } else { unicode.Align.right }
-  })
-
-  unicode.format_table([heading] + rows, alignments)
+  fields = case_fields(column)
+  heading: List<Text> = fields.map(field => copy field.title)
+  rows = case_rows(fields, column.cases, findings, section)
+  unicode.format_table([heading] + rows, fields.map(field => field.align))
 }
 
 fn case_rows(
+  fields: [CaseField],
   cases: [LoadCase],
   findings: [Finding],
   section: Section,
-  has_member: Bool,
 ) -> List<List<Text>> {
   require findings.size == cases.size
 
   // Each case has one row, in the order given, with its own number, name and result.
   claim result.size == cases.size
   claim every i, row in result {
-    result_at = if has_member { 9 } else { 6 }
-    row.size > result_at
-      and row[0] == "{i + 1}"
-      and row[1] == cases[i].name
-      and row[result_at] == if findings[i].passes() { "passes" } else { "FAILS" }
+    row.size == fields.size and every at, field in fields {
+      match field {
+        :number => row[at] == "{i + 1}"
+        :case_name => row[at] == cases[i].name
+        :result => row[at] == if findings[i].passes() { "passes" } else { "FAILS" }
+        else => true
+      }
+    }
   }
 
-  List.filled_by(cases.size, i => case_row(i + 1, cases[i], findings[i], section, has_member))
+  List.filled_by(cases.size, i => {
+    fields.map(field => case_cell(field, i + 1, cases[i], findings[i], section) else "")
+  })
 }
 
-fn case_row(
+// Returns none for a cell that's blank.
+fn case_cell(
+  field: CaseField,
   number: Int,
   case: LoadCase,
   finding: Finding,
   section: Section,
-  has_member: Bool,
-) -> List<Text> {
-  var row: List<Text> = ["{number}", case.name]
-  row.append([fixed(case.load.thrust), fixed(case.load.mx), fixed(case.load.my)])
-  if has_member { row.append(governing_check(finding)) }
-  row.append([share(finding), pass_or_fail(finding.passes())])
-  if finding.governing()?.rating.limit() is some(limit) {
-    row.append(neutral_axis(section, limit.plane))
+) -> Text? {
+  match field {
+    :number => "{number}"
+    :case_name => case.name
+    :thrust => fixed(case.load.thrust)
+    :mx => fixed(case.load.mx)
+    :my => fixed(case.load.my)
+    :check => try finding.governing()?.check.label
+    :design_mx => fixed(try finding.governing()?.load.mx)
+    :design_my => fixed(try finding.governing()?.load.my)
+    :share => share(finding)
+    :result => pass_or_fail(finding.passes())
+    :axis_angle => axis_angle(section, try plane_at_capacity(finding))
+    :depth => axis_depth(section, try plane_at_capacity(finding)).map(fixed)
   }
-
-  row
 }
 
-fn governing_check(finding: Finding) -> List<Text> {
-  governing = finding.governing() else return ["", "", ""]
-  [governing.check.label, fixed(governing.load.mx), fixed(governing.load.my)]
-}
+fn plane_at_capacity(finding: Finding) -> Plane? { finding.governing()?.rating.limit()?.plane }
 
-// The axis's angle from x, with the squeezed side on its left, and the depth of that side.
-fn neutral_axis(section: Section, plane: Plane) -> List<Text> {
-  (least, greatest) = section.strain_range(plane)
-  if least >= 0.0 or greatest <= 0.0 { return ["outside"] }
+// The neutral axis's angle from x, with the squeezed side on its left.
+fn axis_angle(section: Section, plane: Plane) -> Text {
+  if axis_depth(section, plane) is none { return "outside" }
   degrees = (-plane.slope.x).atan2(plane.slope.y).to_degrees().round_to(1)
   angle = if degrees == -180.0 { 180.0 } else { degrees }
-  ["{fixed(angle)}°", fixed(greatest / plane.slope.length())]
+  "{fixed(angle)}°"
+}
+
+// The depth of the squeezed side, or none if the neutral axis is outside the section.
+fn axis_depth(section: Section, plane: Plane) -> F64? {
+  (least, greatest) = section.strain_range(plane)
+  if least >= 0.0 or greatest <= 0.0 { none } else { greatest / plane.slope.length() }
+}
+
+// The columns of the table of bar sizes.
+table SizeField | title: Str    | align: Align | needs_member: Bool {
+  diameter      | "Size"        | :right       | false
+  steel_area    | "Steel mm²"   | :right       | false
+  steel_part    | "Steel"       | :right       | false
+  buckling      | "Buckling kN" | :right       | true
+  worst_case    | "Worst case"  | :right       | false
+  share         | "Share"       | :right       | false
+  result        | "Result"      | :left        | false
 }
 
 fn size_table(column: Column, design: Design) -> Text {
-  var heading: List<Text> = ["Size", "Steel mm²", "Steel"], rows = List<List<Text>>()
-  if column.member is not none { heading.push("Buckling kN") }
-  heading.append(["Worst case", "Share", "Result"])
-  for trial in design.trials {
-    var row: List<Text> = [mm(trial.diameter), column.steel_area(trial.diameter).to_fixed(0)]
-    row.push("{column.steel_percentage(trial.diameter).to_fixed(2)}%")
-    if column.reinforced(trial.diameter).strut is some(strut) {
-      buckling = strut.buckling_thrust.map(fixed) else "none"
-      row.push(if trial.outcome is :refused(_) { "" } else { buckling })
-    }
+  fields = SizeField.all.filter(field => column.member is not none or not field.needs_member)
+  heading: List<Text> = fields.map(field => copy field.title)
+  rows = design.trials.map(trial => fields.map(field => size_cell(field, column, trial) else ""))
+  unicode.format_table([heading] + rows, fields.map(field => field.align))
+}
 
-    match trial.outcome {
-      :refused(_) => row.append(["", "", "refused"])
-      :rated(findings) => {
-        worst = governing_case(findings)
-        row.append(["{worst + 1}", share(findings[worst]), size_result(trial)])
-      }
+// Returns none for a cell that's blank.
+fn size_cell(field: SizeField, column: Column, trial: Trial) -> Text? {
+  match field {
+    :diameter => mm(trial.diameter)
+    :steel_area => column.steel_area(trial.diameter).to_fixed(0)
+    :steel_part => "{column.steel_percentage(trial.diameter).to_fixed(2)}%"
+    :buckling => {
+      if trial.outcome is :refused(_) { return none }
+      column.reinforced(trial.diameter).strut?.buckling_thrust.map(fixed) else "none"
     }
-
-    rows.push(row)
+    :worst_case => "{(try worst_case(trial)).0}"
+    :share => share((try worst_case(trial)).1)
+    :result => size_result(trial)
   }
+}
 
-  aligned_table(heading, rows)
+// Its number and its finding, or none if the size is refused.
+fn worst_case(trial: Trial) -> (Int, Finding)? {
+  :rated(findings) = trial.outcome else return none
+  worst = governing_case(findings)
+  (worst + 1, findings[worst])
 }
 
 fn size_result(trial: Trial) -> Text {
+  if trial.outcome is :refused(_) { return "refused" }
   if trial.passes() and not trial.has_enough_steel { return "too light" }
   pass_or_fail(trial.passes())
 }
