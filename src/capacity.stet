@@ -118,12 +118,19 @@ pub fn find_limit(section: Section, load: Forces) -> Limit? {
   find_capacity(section, load)?.limit
 }
 
+// What `rate` claims of a limit, which each step that finds one passes on.
+spec fn is_reached(section: Section, limit: Limit) -> Bool {
+  section.is_within_curves(limit.plane)
+    and (section.weakens() or (section.limit_ratio(limit.plane) - 1.0).abs() <= 1e-7)
+}
+
 // A limit that may be a peak comes with the way up to it.
 data Capacity { limit: Limit, ascent: Ascent? }
 
 // Where no material's curve falls, the load only grows, so its capacity is at a strain limit.
 fn find_capacity(section: Section, load: Forces) -> Capacity? {
   claim if result is some(found) { is_limit(section, load, found.limit) }
+  claim if result is some(found) { is_reached(section, found.limit) }
 
   ahead = try direction(section.to_vector(load))
   if not section.weakens() {
@@ -136,6 +143,7 @@ fn find_capacity(section: Section, load: Forces) -> Capacity? {
 
 fn first_strain_limit(section: Section, load: Forces, ahead: Vec3<F64>) -> Limit? {
   claim if result is some(limit) { is_limit(section, load, limit) }
+  claim if result is some(limit) { is_reached(section, limit) }
 
   var lowest = try lowest_searched(section, load, ahead)
 
@@ -155,6 +163,7 @@ const max_attempts = 64
 
 fn lowest_searched(section: Section, load: Forces, ahead: Vec3<F64>) -> Limit? {
   claim if result is some(limit) { is_limit(section, load, limit) }
+  claim if result is some(limit) { is_reached(section, limit) }
 
   var lowest: Limit? = none, found = 0
   for attempt in 0..max_attempts {
@@ -170,6 +179,7 @@ fn lowest_searched(section: Section, load: Forces, ahead: Vec3<F64>) -> Limit? {
 // Checks a plane that's proposed as the limit of a load, whose direction is `ahead`.
 fn to_limit(section: Section, load: Forces, ahead: Vec3<F64>, plane: Plane) -> Limit? {
   claim if result is some(limit) { is_limit(section, load, limit) }
+  claim if result is some(limit) { is_reached(section, limit) }
 
   forces = section.forces(plane)
   share = section.to_vector(load).dot(ahead) / section.to_vector(forces).dot(ahead)
