@@ -61,7 +61,7 @@ pub fn Model.forces(self, a: F64, b: F64, c: F64) -> (F64, F64, F64) {
   (thrust / 1e3, mx / 1e6, my / 1e6)
 }
 
-// Whether the section survives the strain a + bx + cy, by the three limits as NOTES.md gives them.
+// Whether the section survives the strain a + bx + cy, by the three limits that README.md gives.
 pub fn Model.survives(self, a: F64, b: F64, c: F64) -> Bool {
   (center_x, center_y) = @centroid()
   corners = @blocks.flat_map(((left, bottom, right, top)) => {
